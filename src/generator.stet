@@ -1,0 +1,61 @@
+// One toy turbine and its generator.
+//
+// Every machine is the same model at a different scale, so a torque is a share of the machine's own
+// rating, and the inner loop never has to divide by a machine's size.
+import ./rotor { Phase, Speed, centihertz }
+
+// This keeps the grid's weighted sums within 64 bits.
+pub const max_rating = 10_000
+
+// The watts that a turbine gives at full steam, before friction.
+pub type Rating = Int where 1 <= it <= max_rating
+
+pub type Percent = Int where 0 <= it <= 100
+
+// A torque is measured by the speed that it adds in one tick. Full steam is a rating's worth.
+pub const full_steam = 50_000
+
+type Steam = Int where 0 <= it <= full_steam
+
+// Friction takes this share of the rating, so a valve has to open further to turn the rotor at all.
+pub const friction_percent = 10
+const friction = full_steam * friction_percent / 100
+
+// The governor is wide open up to the first speed, and closes evenly until it's shut at the second.
+pub const governor_open = centihertz(4900)
+pub const governor_shut = centihertz(5100)
+
+// The steam takes about this long to follow the valve and the governor.
+const steam_lag_ticks = 256
+
+pub data Generator {
+  name: Text,
+  rating: Rating,
+  valve: Percent = 0,
+  steam: Steam = 0,
+  phase: Phase = 0,
+  speed: Speed = 0,
+}
+
+// The steam that gets past both the valve and the governor.
+fn admitted(valve: Percent, speed: Speed) -> Steam {
+  claim result * 100 <= valve * full_steam
+  claim if speed <= governor_open { result * 100 == valve * full_steam }
+  claim if speed >= governor_shut { result == 0 }
+
+  band = governor_shut - governor_open
+  opening = (governor_shut - speed).clamp(0, band)
+  valve * (full_steam / 100) * opening / band
+}
+
+// Turns the rotor for one tick, against the torque that the grid takes from it.
+pub fn Generator.spin(edit self, load: Int) {
+  // The extra count makes the steam arrive exactly, where the division alone would stop short.
+  gap = admitted(@valve, @speed) - @steam
+  @steam += gap / steam_lag_ticks + gap.sign()
+
+  // Friction can stop a rotor, but can't turn it backward.
+  speed = max(@speed + @steam - friction - load, 0)
+  @speed = Speed.of(speed) else panic("the governor keeps a rotor far below 500 Hz")
+  @phase = rotor.advanced(@phase, @speed)
+}

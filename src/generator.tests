@@ -1,0 +1,40 @@
+import ./rotor { turn }
+
+pub fn hertz(speed: Int) -> F64 { F64(speed) * 1000.0 / F64(turn) }
+
+fn after(take machine: Generator, seconds: Int, load: Int = 0) -> Generator {
+  for _ in 0..seconds * 1000 { machine.spin(load) }
+  machine
+}
+
+fn idle_speed(valve: Percent) -> Text {
+  hertz(after(Generator { name: "G", rating: 60, valve }, 60).speed).to_fixed(2)
+}
+
+test idle_speed {
+  0   => "0.00"
+  10  => "0.00"
+  20  => "50.00"
+  25  => "50.20"
+  40  => "50.50"
+  100 => "50.80"
+}
+
+test "full steam brings a rotor up to speed in about five seconds" {
+  machine = Generator { name: "G", rating: 60, valve: 100 }
+  expect hertz(after(machine, 4).speed) < 45.0
+  expect hertz(after(machine, 5).speed) > 49.0
+}
+
+test "a load slows the rotor until the governor lets in enough steam" {
+  loaded = after(Generator { name: "G", rating: 60, valve: 100 }, 30, load: 20_000)
+  expect hertz(loaded.speed).to_fixed(2) == "50.00"
+}
+
+test "with the valve shut, the steam stops altogether and the rotor coasts to rest" {
+  var machine = after(Generator { name: "G", rating: 60, valve: 100 }, 10)
+  machine.valve = 0
+  expect after(machine, 3).steam == 0
+  expect after(machine, 30).speed > 0
+  expect after(machine, 50).speed == 0
+}
