@@ -17,9 +17,10 @@ pub const full_steam = 50_000
 
 type Steam = Int where 0 <= it <= full_steam
 
-// Friction takes this share of the rating, so a valve has to open further to turn the rotor at all.
+pub const rated_speed = centihertz(5000)
+
+// Friction takes this share of the rating at the rated speed.
 pub const friction_percent = 10
-const friction = full_steam * friction_percent / 100
 
 // The governor is wide open up to the first speed, and closes evenly until it's shut at the second.
 pub const governor_open = centihertz(4900)
@@ -48,6 +49,13 @@ fn admitted(valve: Percent, speed: Speed) -> Steam {
   valve * (full_steam / 100) * opening / band
 }
 
+// Half of the friction grows with speed. A machine that's loaded to exactly its limit therefore has
+// a little to spare once it slows, and rounding can't walk it down to a stall.
+fn friction(speed: Speed) -> Int {
+  half = full_steam * friction_percent / 200
+  half + half * speed / rated_speed
+}
+
 // Turns the rotor for one tick, against the torque that the grid takes from it.
 pub fn Generator.spin(edit self, load: Int) {
   // The extra count makes the steam arrive exactly, where the division alone would stop short.
@@ -55,7 +63,7 @@ pub fn Generator.spin(edit self, load: Int) {
   @steam += gap / steam_lag_ticks + gap.sign()
 
   // Friction can stop a rotor, but can't turn it backward.
-  speed = max(@speed + @steam - friction - load, 0)
+  speed = max(@speed + @steam - friction(@speed) - load, 0)
   @speed = Speed.of(speed) else panic("the governor keeps a rotor far below 500 Hz")
   @phase = rotor.advanced(@phase, @speed)
 }

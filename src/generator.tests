@@ -13,7 +13,7 @@ fn idle_speed(valve: Percent) -> Text {
 
 test idle_speed {
   0   => "0.00"
-  10  => "0.00"
+  5   => "0.00"
   20  => "50.00"
   25  => "50.20"
   40  => "50.50"
@@ -36,5 +36,10 @@ test "with the valve shut, the steam stops altogether and the rotor coasts to re
   machine.valve = 0
   expect after(machine, 3).steam == 0
   expect after(machine, 30).speed > 0
-  expect after(machine, 50).speed == 0
+  expect after(machine, 70).speed == 0
+}
+
+test "a machine that's loaded to exactly its limit recovers from a dip" {
+  dipped = Generator { name: "G", rating: 60, valve: 100, steam: 50_000, speed: centihertz(4700) }
+  expect hertz(after(dipped, 60, load: 45_000).speed) > 48.0
 }
