@@ -29,6 +29,8 @@ pub const governor_shut = centihertz(5100)
 // The steam takes about this long to follow the valve and the governor.
 const steam_lag_ticks = 256
 
+pub type Switch = open | closed
+
 pub data Generator {
   name: Text,
   rating: Rating,
@@ -36,6 +38,7 @@ pub data Generator {
   steam: Steam = 0,
   phase: Phase = 0,
   speed: Speed = 0,
+  switch: Switch = :open,
 }
 
 // The steam that gets past both the valve and the governor.
