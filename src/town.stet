@@ -1,0 +1,124 @@
+// The districts in priority order, and the relays that disconnect and reconnect them.
+import ./district { District }
+import ./grid { Grid }
+import ./rotor { Speed, centihertz }
+
+const overload_percent = 150
+const trip_speed = centihertz(4850)
+const reconnect_speed = centihertz(4900)
+
+// How long the grid has to be able to carry a district before it's connected.
+const settle_ticks = 2000
+
+// Why a district was cut off. `demand` is the town's load just before, in watts.
+pub type Shortage =
+  | dead_grid
+  | overload(demand: Size, rating: Int)
+  | slowed(demand: Size, supply: Size, speed: Speed)
+
+// Why the next district can't be connected yet. `demand` includes that district's lamps.
+pub type Hold = dead_grid | too_little(demand: Size, supply: Size) | too_slow(speed: Speed)
+
+// The first `served` districts are connected, and no others. There's no switch for each district,
+// so that one can't be dark while a less important one is lit.
+pub type Town {
+  pub readonly districts: List<District>,  // The most important is first.
+  pub readonly served: Size = 0,
+  settled_for: Size = 0,
+} where served <= districts.size
+
+pub fn Town.new(take districts: List<District>) -> Town { Town { districts } }
+
+// The watts that the first `count` districts want.
+pub fn Town.demand_of(self, count: Size) -> Size {
+  require count <= @districts.size
+
+  @districts[..count].sum(district => district.watts)
+}
+
+pub fn Town.demand(self) -> Size { @demand_of(@served) }
+
+pub fn shortage(demand: Size, reading: Grid?) -> Shortage? {
+  live = reading else return :dead_grid
+  if demand <= live.supply { return none }
+
+  // Waiting for the rotors to slow under such a load would stall them.
+  if demand * 100 > live.rating * overload_percent { return :overload(demand, live.rating) }
+  if live.speed < trip_speed { :slowed(demand, live.supply, live.speed) } else { none }
+}
+
+// If supply has fallen short, disconnects the least important district that's still connected, and
+// returns why.
+pub fn Town.trip(edit self, reading: Grid?) -> Shortage? {
+  claim @served == old @served - if result is none { 0 } else { 1 }
+  claim identical(@districts, old @districts)
+  claim (result is not none) == (old @served > 0 and is_short((old self).demand(), reading))
+  claim if result is some(cause) { is_true(cause, (old self).demand(), reading) }
+
+  // Nobody is left in the dark while there's enough for them.
+  claim if reading is some(live) and (old self).demand() <= live.supply { result is none }
+
+  if @served == 0 { return none }
+  cause = try shortage(@demand(), reading)
+  @served -= 1
+  @settled_for = 0
+  cause
+}
+
+// Whether a speed is below 48.5 Hz, once that's rounded down to a whole count.
+spec fn is_slow(speed: Int) -> Bool { (speed + 1) * 1000 * 10 <= 485 * 4_294_967_296 }
+
+pub spec fn is_short(demand: Int, reading: Grid?) -> Bool {
+  live = reading else return true
+  demand > live.supply and (2 * demand > 3 * live.rating or is_slow(live.speed))
+}
+
+// Whether a cause, and each figure in it, describes the grid and the town's load.
+pub spec fn is_true(cause: Shortage, load: Int, reading: Grid?) -> Bool {
+  live = reading else return cause is :dead_grid
+  match cause {
+    :dead_grid => false
+    :overload(demand, rating) => demand == load and rating == live.rating and 2 * load > 3 * rating
+    :slowed(demand, supply, speed) => demand == load
+      and supply == live.supply
+      and speed == live.speed
+      and load > supply
+      and is_slow(speed)
+  }
+}
+
+// Returns what keeps the most important dark district from being connected.
+pub fn Town.hold(self, reading: Grid?) -> Hold? {
+  require @served < @districts.size
+
+  live = reading else return :dead_grid
+  demand = @demand_of(@served + 1)
+  if demand > live.supply { return :too_little(demand, live.supply) }
+  if live.speed < reconnect_speed { :too_slow(live.speed) } else { none }
+}
+
+fn Town.can_grow(self, reading: Grid?) -> Bool {
+  @served < @districts.size and @hold(reading) is none
+}
+
+// Connects the most important dark district if its time has come, and returns whether it did.
+pub fn Town.reconnect(edit self, reading: Grid?) -> Bool {
+  claim @served == old @served + Int(result)
+  claim identical(@districts, old @districts)
+
+  // Lighting a district never puts the others at risk.
+  claim if result { reading is some(live) and @demand() <= live.supply }
+
+  if @settled_for < settle_ticks or not @can_grow(reading) { return false }
+  @served += 1
+  @settled_for = 0
+  true
+}
+
+// Lets one tick pass.
+pub fn Town.step(edit self, reading: Grid?) {
+  claim @served == old @served
+
+  @settled_for = if @can_grow(reading) { @settled_for + 1 } else { 0 }
+  for edit district in @districts { district.step() }
+}

@@ -1,0 +1,56 @@
+import ./district { fully_lit }
+
+fn reading(rating: Int, supply: Size, hundredths: u16) -> Grid? {
+  Grid { rating, supply, speed: centihertz(hundredths), phase: 0 }
+}
+
+fn town(served: Size) -> Town {
+  districts = [fully_lit("Hospital", 10), fully_lit("Harbour", 20), fully_lit("Suburb", 5)]
+  Town { districts, served }
+}
+
+fn served_after_trips(rating: Int, supply: Size, hundredths: u16) -> Size {
+  var lit = town(3)
+  while lit.trip(reading(rating, supply, hundredths)) is not none {}
+  lit.served
+}
+
+test served_after_trips {
+  40, 35, 4800 => 3  // There's enough, so a dip isn't a shortage.
+  40, 34, 4851 => 3  // It's short, but the rotors still have momentum.
+  40, 34, 4849 => 2
+  40, 30, 4849 => 2
+  40, 29, 4849 => 1  // The suburb would fit, but it mustn't be lit ahead of the harbour.
+  40, 9, 4849  => 0
+  24, 21, 5000 => 3
+  20, 18, 5000 => 2  // 35 W is an overload, and 30 W is just not.
+  19, 17, 5000 => 1
+}
+
+test "a dead grid trips every district" {
+  var lit = town(3)
+  for _ in 0..3 { expect lit.trip(none) == :dead_grid }
+  expect lit.trip(none) is none
+  expect lit.served == 0
+}
+
+fn reconnection_ticks(supply_at: fn(Int) -> Grid?) -> List<Int> {
+  var dark = town(0), ticks = List<Int>()
+  for tick in 0..9000 {
+    if dark.reconnect(supply_at(tick)) { ticks.push(tick) }
+    dark.step(supply_at(tick))
+  }
+
+  ticks
+}
+
+test "districts come back two seconds apart, as far as the supply goes" {
+  expect reconnection_ticks(_ => reading(40, 35, 5000)) == [2000, 4000, 6000]
+  expect reconnection_ticks(_ => reading(40, 29, 5000)) == [2000]
+  expect reconnection_ticks(_ => reading(40, 35, 4899)) == []
+  expect reconnection_ticks(_ => none) == []
+}
+
+test "a tick without enough supply starts the wait again" {
+  expect reconnection_ticks(tick => reading(40, if tick == 1500 { 9 } else { 10 }, 5000)) == [3501]
+}
