@@ -29,7 +29,8 @@ pub const governor_shut = centihertz(5100)
 // The steam takes about this long to follow the valve and the governor.
 const steam_lag_ticks = 256
 
-pub type Switch = open | closed
+// A waiting switch is open, and closes by itself as soon as it may.
+pub type Switch = open | waiting | closed
 
 pub data Generator {
   name: Text,

@@ -1,5 +1,6 @@
 // The districts in priority order, and the relays that disconnect and reconnect them.
 import ./district { District }
+import ./generator { Percent }
 import ./grid { Grid }
 import ./rotor { Speed, centihertz }
 
@@ -28,6 +29,10 @@ pub type Town {
 } where served <= districts.size
 
 pub fn Town.new(take districts: List<District>) -> Town { Town { districts } }
+
+pub fn Town.set_chance(edit self, district: Size, chance: Percent) {
+  @districts[district].chance = chance
+}
 
 // The watts that the first `count` districts want.
 pub fn Town.demand_of(self, count: Size) -> Size {

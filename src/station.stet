@@ -1,0 +1,192 @@
+// The whole exhibit: it obeys orders, and runs the inner loop.
+//
+// Each call moves at most one switch, and returns the entry for the log. So there's no buffer of
+// events to allocate or to overflow, and no switch can move without being reported.
+import ./district { District }
+import ./generator { Generator, Percent }
+import ./grid { Grid, survey }
+import ./sync { Difference, Mismatch, may_close }
+import ./town { Shortage, Town, is_short, is_true }
+
+// Generators and districts are named by their positions in the station.
+pub type Order =
+  | valve(generator: Size, opening: Percent)
+  | close(generator: Size)  // Close the switch now, or not at all.
+  | sync(generator: Size)   // Close it as soon as it may be closed.
+  | open(generator: Size)
+  | lamps(district: Size, chance: Percent)
+
+pub type Event =
+  | valve_set(generator: Size, opening: Percent)
+  | lamps_set(district: Size, chance: Percent)
+  | waiting(generator: Size)
+  | closed(generator: Size, difference: Difference?)  // It's none if the grid was dead.
+  | already_closed(generator: Size)
+  | refused(generator: Size, mismatch: Mismatch)
+  | opened(generator: Size)
+  | district_tripped(district: Size, cause: Shortage)
+  | district_connected(district: Size)
+
+pub data Entry { tick: Size, event: Event }
+
+pub type Station {
+  pub readonly tick: Size = 0,
+  pub readonly generators: List<Generator>,
+  pub readonly town: Town,
+}
+
+// The most important district comes first.
+pub fn Station.new(take generators: List<Generator>, take districts: List<District>) -> Station {
+  Station { generators, town: Town.new(districts) }
+}
+
+pub fn Station.obey(edit self, order: Order) -> Entry {
+  claim result.tick == @tick, @tick == old @tick, @town.served == old @town.served
+  claim is_reported(old self, self, result.event)
+  claim closes_only_in_step(old @generators, @generators)
+  claim if order is :close(index) and may_close((old @generators)[index], survey(old @generators)) {
+    @generators[index].switch == :closed
+  }
+
+  event: Event = match order {
+    :valve(index, opening) => {
+      @generators[index].valve = opening
+      :valve_set(index, opening)
+    }
+    :close(index) | :sync(index) if @generators[index].switch == :closed => :already_closed(index)
+    :close(index) => @try_to_close(index, survey(@generators))
+    :sync(index) => {
+      @generators[index].switch = :waiting
+      :waiting(index)
+    }
+    :open(index) => {
+      @generators[index].switch = :open
+      :opened(index)
+    }
+    :lamps(index, chance) => {
+      @town.set_chance(index, chance)
+      :lamps_set(index, chance)
+    }
+  }
+
+  Entry { tick: @tick, event }
+}
+
+fn Station.try_to_close(edit self, index: Size, reading: Grid?) -> Event {
+  if sync.mismatch(@generators[index], reading) is some(why) { return :refused(index, why) }
+  @generators[index].switch = :closed
+  :closed(index, reading.map(live => Difference.of(@generators[index], live)))
+}
+
+// The inner loop. It returns as soon as a relay acts, so call it again until it returns none. By
+// then the clock reads `stop`, and that tick's relays have yet to act, so that its orders go first.
+pub fn Station.run_until(edit self, stop: Size) -> Entry? {
+  require @tick <= stop
+  claim never allocates
+  claim never frees
+  claim if result is some(entry) {
+    entry.tick == @tick and @tick < stop and is_reported(old self, self, entry.event)
+  } else {
+    @tick == stop and has_same_switches(old self, self)
+  }
+
+  while @tick < stop {
+    invariant @tick <= stop and has_same_switches(old self, self)
+
+    reading = survey(@generators)
+    if @work_relays(reading) is some(event) { return Entry { tick: @tick, event } }
+    @step(reading)
+  }
+
+  none
+}
+
+// Lets one of this tick's relays act, without moving the clock. Returns none once they all have.
+pub fn Station.settle(edit self) -> Entry? {
+  claim @tick == old @tick
+  claim if result is some(entry) {
+    entry.tick == @tick and is_reported(old self, self, entry.event)
+  } else {
+    has_same_switches(old self, self)
+  }
+
+  event = try @work_relays(survey(@generators))
+  Entry { tick: @tick, event }
+}
+
+// The generators go first, since one that joins may save a district.
+fn Station.work_relays(edit self, reading: Grid?) -> Event? {
+  proved require reading == survey(@generators)
+  claim @tick == old @tick
+  claim closes_only_in_step(old @generators, @generators)
+  claim if result is some(event) { is_reported(old self, self, event) }
+  claim if result is some(:district_tripped(_, cause)) {
+    is_true(cause, (old @town).demand(), reading)
+  }
+
+  claim if result is none {
+    identical(self, old self)
+      and (@town.served == 0 or not is_short(@town.demand(), reading))
+      and every machine in @generators {
+        not (machine.switch == :waiting and may_close(machine, reading))
+      }
+  }
+
+  ready = @generators.find_where(machine => {
+    machine.switch == :waiting and sync.mismatch(machine, reading) is none
+  })
+
+  if ready is some(index) { return @try_to_close(index, reading) }
+  if @town.trip(reading) is some(cause) { return :district_tripped(@town.served, cause) }
+  if @town.reconnect(reading) { return :district_connected(@town.served - 1) }
+  none
+}
+
+fn Station.step(edit self, reading: Grid?) {
+  // Time never moves on while a shortage is unanswered.
+  proved require reading == survey(@generators)
+  proved require @town.served == 0 or not is_short(@town.demand(), reading)
+  claim @tick == old @tick + 1, has_same_switches(old self, self)
+
+  grid.spin_all(edit @generators, reading, @town.demand())
+  @town.step(reading)
+  @tick += 1
+}
+
+spec fn closes_only_in_step(before: [Generator], after: [Generator]) -> Bool {
+  before.size == after.size and every i in 0..before.size {
+    if before[i].switch != :closed and after[i].switch == :closed {
+      may_close(before[i], survey(before))
+    }
+  }
+}
+
+spec fn has_same_switches(before: Station, after: Station) -> Bool {
+  before.town.served == after.town.served
+    and before.generators.size == after.generators.size
+    and every i in 0..before.generators.size {
+      before.generators[i].switch == after.generators[i].switch
+    }
+}
+
+// Whether an event accounts for every connection that was made or broken.
+spec fn is_reported(before: Station, after: Station, event: Event) -> Bool {
+  (had, has) = (before.town.served, after.town.served)
+  is_town_reported = match event {
+    :district_tripped(index, _) => has == had - 1 and index == has
+    :district_connected(index) => has == had + 1 and index == had
+    else => has == had
+  }
+
+  is_town_reported
+    and before.generators.size == after.generators.size
+    and every i in 0..before.generators.size {
+      was_on = before.generators[i].switch == :closed
+      is_on = after.generators[i].switch == :closed
+      match event {
+        :closed(index, _) if index == i => is_on and not was_on
+        :opened(index) if index == i => not is_on
+        else => is_on == was_on
+      }
+    }
+}

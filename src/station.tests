@@ -1,0 +1,82 @@
+import ./district { fully_lit }
+import ./generator { hertz }
+
+// Runs to the tick, lets its relays act, and returns what they did on the way.
+fn Station.entries_until(edit self, stop: Size) -> List<Entry> {
+  var entries = List<Entry>()
+  while @run_until(stop) is some(entry) { entries.push(entry) }
+  while @settle() is some(entry) { entries.push(entry) }
+  entries
+}
+
+fn cold_station() -> Station {
+  Station.new(
+    [Generator { name: "Geysir", rating: 50 }, Generator { name: "Hekla", rating: 40 }],
+    [fully_lit("Hospital", 10), fully_lit("Harbour", 20), fully_lit("Suburb", 10)],
+  )
+}
+
+// At tick 20,000, Geysir alone lights all 40 W of the town.
+fn lit_station() -> Station {
+  var station = cold_station()
+  _ = station.obey(:valve(0, 100))
+  _ = station.obey(:sync(0))
+  _ = station.entries_until(20_000)
+  station
+}
+
+test "a rotor at rest can't start the grid" {
+  var station = cold_station()
+  expect station.obey(:close(0)) == Entry { tick: 0, event: :refused(0, :cannot_start(0)) }
+}
+
+test "the first generator joins as it reaches 49 Hz, and the districts follow in order" {
+  var station = cold_station()
+  _ = station.obey(:valve(0, 100))
+  _ = station.obey(:sync(0))
+  joined = station.run_until(20_000) else panic("nothing happened")
+  expect joined.event == :closed(0, none)
+  expect 49.0 <= hertz(station.generators[0].speed) < 49.012
+  expect station.entries_until(20_000) == [
+    Entry { tick: joined.tick + 2000, event: :district_connected(0) },
+    Entry { tick: joined.tick + 4000, event: :district_connected(1) },
+    Entry { tick: joined.tick + 6000, event: :district_connected(2) },
+  ]
+  expect station.obey(:close(0)).event == :already_closed(0)
+}
+
+test "a second generator waits until its valve is trimmed to the grid's speed" {
+  var station = lit_station()
+  _ = station.obey(:valve(1, 100))
+  _ = station.entries_until(30_000)
+  _ = station.obey(:sync(1))
+  expect station.entries_until(60_000) == []
+
+  _ = station.obey(:valve(1, 12))
+  expect station.entries_until(90_000) is [Entry { event: :closed(1, some(_)), .. }]
+}
+
+test "a shortage trips the least important district on the tick that the grid passes 48.5 Hz" {
+  var station = lit_station()
+  _ = station.obey(:valve(0, 75))
+  var just_before = copy station
+  [Entry { tick, event: :district_tripped(2, :slowed(40, 32, speed)) }] =
+    station.entries_until(40_000) else panic("expected one trip")
+  expect hertz(speed) < 48.5
+
+  expect just_before.entries_until(tick - 1) == []
+  expect hertz(just_before.generators[0].speed) >= 48.5
+}
+
+test "opening the last switch blacks out the town on that very tick" {
+  var station = lit_station()
+  expect station.obey(:open(0)) == Entry { tick: 20_000, event: :opened(0) }
+  expect station.entries_until(30_000)
+    == [2, 1, 0].map(index => Entry { tick: 20_000, event: :district_tripped(index, :dead_grid) })
+}
+
+test "opening a waiting switch calls off the wait" {
+  var station = cold_station()
+  for order in [Order.valve(0, 100), :sync(0), :open(0)] { _ = station.obey(order) }
+  expect station.entries_until(20_000) == []
+}
