@@ -29,6 +29,14 @@ pub const governor_shut = centihertz(5100)
 // The steam takes about this long to follow the valve and the governor.
 const steam_lag_ticks = 256
 
+const stall_speed = centihertz(4000)
+
+// How long the other machines may drive one that's starved of steam.
+pub const motoring_ticks = 2000
+
+// Why a generator was tripped off the grid.
+pub type Fault = stalled(Speed) | motored
+
 // A waiting switch is open, and closes by itself as soon as it may.
 pub type Switch = open | waiting | closed
 
@@ -40,6 +48,7 @@ pub data Generator {
   phase: Phase = 0,
   speed: Speed = 0,
   switch: Switch = :open,
+  motored_for: Size = 0,  // Ticks in a row.
 }
 
 // The steam that gets past both the valve and the governor.
@@ -70,4 +79,16 @@ pub fn Generator.spin(edit self, load: Int) {
   speed = max(@speed + @steam - friction(@speed) - load, 0)
   @speed = Speed.of(speed) else panic("the governor keeps a rotor far below 500 Hz")
   @phase = rotor.advanced(@phase, @speed)
+
+  // A machine with steam to spare may idle on a lightly loaded grid, and is needed when lamps
+  // return.
+  is_motored = @valve < friction_percent and load < -full_steam / 100
+  @motored_for = if is_motored { @motored_for + 1 } else { 0 }
+}
+
+// Returns why the machine has to leave the grid, if it does.
+pub fn Generator.fault(self) -> Fault? {
+  if @switch != :closed { return none }
+  if @speed < stall_speed { return :stalled(@speed) }
+  if @motored_for >= motoring_ticks and @valve < friction_percent { :motored } else { none }
 }

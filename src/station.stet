@@ -3,7 +3,7 @@
 // Each call moves at most one switch, and returns the entry for the log. So there's no buffer of
 // events to allocate or to overflow, and no switch can move without being reported.
 import ./district { District }
-import ./generator { Generator, Percent }
+import ./generator { Fault, Generator, Percent }
 import ./grid { Grid, survey }
 import ./sync { Difference, Mismatch, may_close }
 import ./town { Shortage, Town, is_short, is_true }
@@ -24,6 +24,7 @@ pub type Event =
   | already_closed(generator: Size)
   | refused(generator: Size, mismatch: Mismatch)
   | opened(generator: Size)
+  | generator_tripped(generator: Size, cause: Fault)
   | district_tripped(district: Size, cause: Shortage)
   | district_connected(district: Size)
 
@@ -114,7 +115,7 @@ pub fn Station.settle(edit self) -> Entry? {
   Entry { tick: @tick, event }
 }
 
-// The generators go first, since one that joins may save a district.
+// The generators go first, since one that joins, or stops being a burden, may save a district.
 fn Station.work_relays(edit self, reading: Grid?) -> Event? {
   proved require reading == survey(@generators)
   claim @tick == old @tick
@@ -124,12 +125,22 @@ fn Station.work_relays(edit self, reading: Grid?) -> Event? {
     is_true(cause, (old @town).demand(), reading)
   }
 
+  claim if result is some(:generator_tripped(index, cause)) {
+    (old @generators)[index].fault() == cause
+  }
+
   claim if result is none {
     identical(self, old self)
       and (@town.served == 0 or not is_short(@town.demand(), reading))
       and every machine in @generators {
         not (machine.switch == :waiting and may_close(machine, reading))
       }
+  }
+
+  for index in 0..@generators.size {
+    cause = @generators[index].fault() else continue
+    @generators[index].switch = :open
+    return :generator_tripped(index, cause)
   }
 
   ready = @generators.find_where(machine => {
@@ -185,6 +196,7 @@ spec fn is_reported(before: Station, after: Station, event: Event) -> Bool {
       is_on = after.generators[i].switch == :closed
       match event {
         :closed(index, _) if index == i => is_on and not was_on
+        :generator_tripped(index, _) if index == i => was_on and not is_on
         :opened(index) if index == i => not is_on
         else => is_on == was_on
       }

@@ -80,3 +80,72 @@ test "opening a waiting switch calls off the wait" {
   for order in [Order.valve(0, 100), :sync(0), :open(0)] { _ = station.obey(order) }
   expect station.entries_until(20_000) == []
 }
+
+test "a lone generator with its valve shut drops the town, and later stalls" {
+  var station = lit_station()
+  _ = station.obey(:valve(0, 0))
+  expect station.entries_until(60_000).map(entry => entry.event) is [
+    :district_tripped(2, :slowed(40, 0, _)),
+    :district_tripped(1, :slowed(30, 0, _)),
+    :district_tripped(0, :slowed(10, 0, _)),
+    :generator_tripped(0, :stalled(_)),
+  ]
+}
+
+// Both generators share a town whose lamps are all off, at tick 60,000.
+fn idling_pair() -> Station {
+  var station = lit_station()
+  for order in [Order.lamps(0, 0), :lamps(1, 0), :lamps(2, 0), :valve(1, 80), :sync(1)] {
+    _ = station.obey(order)
+  }
+
+  _ = station.entries_until(60_000)
+  expect station.generators[1].switch == :closed
+  station
+}
+
+test "a generator that the other has to drive is tripped, and the town stays connected" {
+  var station = idling_pair()
+  _ = station.obey(:valve(1, 0))
+  expect station.entries_until(90_000)
+    == [Entry { tick: 62_000, event: :generator_tripped(1, :motored) }]
+}
+
+test "a generator that idles with steam to spare stays on the grid" {
+  var station = idling_pair()
+  _ = station.obey(:valve(1, 15))
+  expect station.entries_until(90_000) == []
+}
+
+type Valve = shut | trimmed | half | wide
+type Pick = Int where 0 <= it <= 1
+type Move = steam(Pick, Valve) | close(Pick) | sync(Pick) | open(Pick) | lamps(Pick, Percent)
+type Moves = List<(Move, u8)> where it.size <= 12
+
+fn Move.order(self) -> Order {
+  match self {
+    :steam(index, valve) => :valve(index, [0, 13, 50, 100][Int(valve)])
+    :close(index) => :close(index)
+    :sync(index) => :sync(index)
+    :open(index) => :open(index)
+    :lamps(index, chance) => :lamps(index, chance)
+  }
+}
+
+test "whatever a visitor does, machines stay in step and lit lamps get at least 44 Hz" (
+  moves: Moves,
+) {
+  var station = idling_pair()
+  for index in 0..3 { _ = station.obey(:lamps(index, 100)) }
+  for (move, pause) in moves {
+    _ = station.obey(move.order())
+    for _ in 0..=Int(pause) {
+      _ = station.entries_until(station.tick + 20)
+      live = survey(station.generators) else continue
+      if station.town.demand() > 0 { expect 44.0 < hertz(live.speed) < 53.0 }
+      for machine in station.generators {
+        if machine.switch == :closed { expect Difference.of(machine, live).angle.abs() < 1 << 29 }
+      }
+    }
+  }
+}
