@@ -1,0 +1,181 @@
+// Reads a visitor's script. README.md describes the language.
+import random
+import ./district { District, Houses, max_houses }
+import ./generator { Generator, Percent, max_rating }
+import ./grid { max_generators }
+import ./station { Order, Station }
+
+pub data DistrictPlan { name: Text, houses: Houses, priority: Int }
+
+pub data Cue { tick: Size, order: Order }
+
+pub data Script {
+  generators: List<Generator>,
+  districts: List<DistrictPlan>,  // The most important is first.
+  cues: List<Cue>,                // In order of time, and then as they were written.
+  end: Size,
+}
+
+pub data Mistake { line: Size?, message: Text }
+
+// A mistake in the line that's being read.
+type Invalid { message: Text }
+
+pub fn Script.station(self, seed: Int) -> Station {
+  // Each district draws its own numbers, so that changing one leaves the others' lamps alone.
+  districts = @districts.map(plan => {
+    District.new(plan.name, plan.houses, random.stream(seed, plan.priority))
+  })
+
+  Station.new(@generators, districts)
+}
+
+pub fn parse(text: Str) -> Script {
+  // Orders are read last, since they name districts by their places in the priority order.
+  var cast = Cast {}
+  each_statement(text, words => if words[0] != "at" { cast.declare(words) })
+  if cast.generators.is_empty() { fail Mistake { line: none, message: "there's no generator" } }
+  cast.rank_districts()
+
+  end = find_end(text)
+  var cues = List<Cue>()
+  each_statement(text, words => {
+    if words[0] != "at" or words is [_, _, "end"] { return }
+    ["at", time, _, ..] = words else fail expected("at TIME ORDER")
+    tick = parse_time(time)
+    if tick > end { fail Invalid { message: "{time} is after the end" } }
+    cues.push(Cue { tick, order: cast.order(words[2..]) })
+  })
+
+  cues.sort_by(cue => cue.tick)
+  Script { generators: cast.generators, districts: cast.districts, cues, end }
+}
+
+// Passes on the words of each line that has any, and adds the line's number to a failure.
+fn each_statement(text: Str, handle: fn([Str]) fails Invalid) {
+  for index, line in text.trim_prefix("\u{feff}").lines() {
+    words = line.cut('#').0.words().list()
+    if words.is_empty() { continue }
+    handle(words) catch e { fail Mistake { line: index + 1, message: e.message } }
+  }
+}
+
+fn find_end(text: Str) -> Size {
+  var end: Size? = none
+  each_statement(text, words => {
+    ["at", time, "end"] = words else return
+    if end is not none { fail Invalid { message: "there's already an end" } }
+    end = parse_time(time)
+  })
+
+  end else fail Mistake { line: none, message: "there's no end, such as `at 60s end`" }
+}
+
+// The generators and districts that have been declared.
+type Cast {
+  generators: List<Generator> = [],
+  districts: List<DistrictPlan> = [],
+  generator_places: Map<Text, Size> = Map(),
+  district_places: Map<Text, Size> = Map(),
+  priorities: Set<Int> = Set(),
+}
+
+fn Cast.declare(edit self, words: [Str]) {
+  match words {
+    ["generator", name, watts] => @add_generator(name, watts)
+    ["generator", ..] => fail expected("generator NAME 60W")
+    ["district", name, houses, "houses" | "house", "priority", priority] =>
+      @add_district(name, houses, priority)
+    ["district", ..] => fail expected("district NAME 12 houses priority 1")
+    else => fail Invalid { message: "a line begins with generator, district or at" }
+  }
+}
+
+fn Cast.add_generator(edit self, name: Str, watts: Str) {
+  @check_new_name(name)
+  rating = number_in("W", watts, 1, max_rating)
+    else fail misread(watts, "a rating from 1W to {max_rating}W")
+  if @generators.size == max_generators {
+    fail Invalid { message: "there can't be more than {max_generators} generators" }
+  }
+
+  @generator_places[name] = @generators.size
+  @generators.push(Generator { name, rating })
+}
+
+fn Cast.add_district(edit self, name: Str, count: Str, rank: Str) {
+  @check_new_name(name)
+  houses = number_in("", count, 1, max_houses)
+    else fail misread(count, "a number of houses from 1 to {max_houses}")
+  priority = number_in("", rank, 1, Int.max_value())
+    else fail misread(rank, "a priority, which is a whole number from 1 up")
+  if @priorities.has(priority) {
+    fail Invalid { message: "another district already has priority {priority}" }
+  }
+
+  @priorities.add(priority)
+  @district_places[name] = @districts.size
+  @districts.push(DistrictPlan { name, houses, priority })
+}
+
+fn Cast.check_new_name(self, name: Str) {
+  if name.char_list().any(c => c.is_unsafe_to_print()) {
+    fail Invalid { message: "a name can't have a control character in it" }
+  }
+
+  if @generator_places.has(name) or @district_places.has(name) {
+    fail Invalid { message: "the name {name} is already taken" }
+  }
+}
+
+fn Cast.rank_districts(edit self) {
+  @districts.sort_by(plan => plan.priority)
+  for place, plan in @districts { @district_places[plan.name] = place }
+}
+
+fn Cast.order(self, words: [Str]) -> Order {
+  match words {
+    ["valve", name, opening] => :valve(@generator(name), parse_percent(opening))
+    ["close", name] => :close(@generator(name))
+    ["sync", name] => :sync(@generator(name))
+    ["open", name] => :open(@generator(name))
+    ["lamps", name, chance] => :lamps(@district(name), parse_percent(chance))
+    else => fail Invalid {
+      message: "an order is valve NAME 50%, close NAME, sync NAME, open NAME, lamps NAME 50% or end",
+    }
+  }
+}
+
+fn Cast.generator(self, name: Str) -> Size {
+  @generator_places.get(name) else fail Invalid { message: "no generator is named {name}" }
+}
+
+fn Cast.district(self, name: Str) -> Size {
+  @district_places.get(name) else fail Invalid { message: "no district is named {name}" }
+}
+
+// Reads seconds with up to three decimal places, as in 1.25s, and returns them in ticks.
+pub fn ticks_of(word: Str) -> Size? {
+  (whole, fraction) = (try word.strip_suffix("s")).cut('.')
+  places = fraction else "0"
+  if whole.is_empty() or not (1 <= places.size <= 3) { return none }
+  Size.of(try "{whole}{places.pad_end(3, '0')}".parse_digits(10))
+}
+
+fn parse_time(word: Str) -> Size {
+  ticks_of(word) else fail misread(word, "a time such as 5s or 1.25s, in whole milliseconds")
+}
+
+fn parse_percent(word: Str) -> Percent {
+  number_in("%", word, 0, 100) else fail misread(word, "a whole percentage from 0% to 100%")
+}
+
+// Reads digits that are followed by the unit, if they're in the range.
+fn number_in(unit: Str, word: Str, low: Int, high: Int) -> Int? {
+  number = try (try word.strip_suffix(unit)).parse_digits(10)
+  if low <= number <= high { number } else { none }
+}
+
+fn expected(form: Str) -> Invalid { Invalid { message: "expected `{form}`" } }
+
+fn misread(word: Str, wanted: Str) -> Invalid { Invalid { message: "{word} isn't {wanted}" } }

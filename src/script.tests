@@ -1,0 +1,99 @@
+const sample = """
+  # Districts and orders may come in any order.
+  at 9s lamps Höfn 100%
+  district Höfn 20 houses priority 7
+  district Hospital 1 house priority 2  # This one matters more.
+
+  generator Geysir 60W
+  generator Hekla 40W
+  at 10s end
+  at 1.5s valve Hekla 25%
+  at 1.5s sync Hekla
+  at 1.5s close Geysir
+  at 10s open Geysir
+  """
+
+test "districts are sorted by priority, and orders by time" {
+  expect parse(sample) == Script {
+    generators: [Generator { name: "Geysir", rating: 60 }, Generator { name: "Hekla", rating: 40 }],
+    districts: [
+      DistrictPlan { name: "Hospital", houses: 1, priority: 2 },
+      DistrictPlan { name: "Höfn", houses: 20, priority: 7 },
+    ],
+    cues: [
+      Cue { tick: 1500, order: :valve(1, 25) },
+      Cue { tick: 1500, order: :sync(1) },
+      Cue { tick: 1500, order: :close(0) },
+      Cue { tick: 9000, order: :lamps(1, 100) },
+      Cue { tick: 10_000, order: :open(0) },
+    ],
+    end: 10_000,
+  }
+}
+
+test "a script from Windows reads the same" {
+  expect parse("\u{feff}" + sample.replace("\n", "\r\n")) == parse(sample)
+}
+
+test ticks_of {
+  "0s"                    => 0
+  "12s"                   => 12_000
+  "1.25s"                 => 1250
+  "0.001s"                => 1
+  "0.0001s"               => none
+  "12"                    => none
+  "s"                     => none
+  ".5s"                   => none
+  "5.s"                   => none
+  "1.2.3s"                => none
+  "-1s"                   => none
+  "99999999999999999999s" => none
+}
+
+fn mistake_in(line: Str) -> Text {
+  _ = parse("{sample}\n{line}") catch mistake {
+    expect mistake.line == 13
+    return mistake.message
+  }
+
+  "none"
+}
+
+test mistake_in {
+  "turbine Katla 5W"                   => "a line begins with generator, district or at"
+  "generator Katla"                    => "expected `generator NAME 60W`"
+  "generator Katla 0W"                 => "0W isn't a rating from 1W to 10000W"
+  "generator Katla 10001W"             => "10001W isn't a rating from 1W to 10000W"
+  "generator Katla 10000W"             => "none"
+  "generator Höfn 5W"                  => "the name Höfn is already taken"
+  "generator \u{1b}[2J 5W"             => "a name can't have a control character in it"
+  "district Vík 5 houses"              => "expected `district NAME 12 houses priority 1`"
+  "district Hekla 5 houses priority 1" => "the name Hekla is already taken"
+  "district Vík 0 houses priority 1"   => "0 isn't a number of houses from 1 to 10000"
+  "district Vík 5 houses priority 0"   => "0 isn't a priority, which is a whole number from 1 up"
+  "district Vík 5 houses priority 7"   => "another district already has priority 7"
+  "at 5s"                              => "expected `at TIME ORDER`"
+  "at 5 open Hekla"                    => "5 isn't a time such as 5s or 1.25s, in whole milliseconds"
+  "at 10.001s open Hekla"              => "10.001s is after the end"
+  "at 5s open Höfn"                    => "no generator is named Höfn"
+  "at 5s lamps Hekla 5%"               => "no district is named Hekla"
+  "at 5s valve Hekla 101%"             => "101% isn't a whole percentage from 0% to 100%"
+  "at 5s end"                          => "there's already an end"
+}
+
+test "an unknown order lists the known ones" {
+  expect mistake_in("at 5s kick Hekla").starts_with("an order is valve NAME 50%, close NAME")
+}
+
+test "a script needs a generator and an end" {
+  expect parse("") fails Mistake { line: none, message: "there's no generator" }
+  expect parse("generator G 1W") fails Mistake {
+    line: none,
+    message: "there's no end, such as `at 60s end`",
+  }
+}
+
+test "one generator too many is refused" {
+  lines = List.filled_by(max_generators + 1, n => "generator G{n} 1W")
+  expect parse(lines.join("\n")) fails Mistake { line: some(10_001), .. }
+}
