@@ -1,0 +1,52 @@
+// These tests run the real main on a simulated machine.
+import server/scenarios { CommandResult, run_command }
+
+const short_script = """
+  generator Geysir 20W
+  district Hospital 4 houses priority 1
+  at 0s lamps Hospital 100%
+  at 0s valve Geysir 100%
+  at 1s close Geysir
+  at 8s close Geysir
+  at 11s open Geysir
+  at 12s end
+  """
+
+const short_log = """
+  tick 0      Hospital: 100% of houses want light
+  tick 0      Geysir: valve set to 100%
+  tick 1000   REFUSED Geysir: at 8.14 Hz, and a dead grid needs 49 to 51 Hz
+  tick 8000   Geysir: switch closed, and the grid is live
+  tick 10000  Hospital: connected
+  tick 11000  Geysir: switch open
+  tick 11000  TRIP Hospital: no generator on the grid
+
+  """
+
+fn with_tool(scene: fn()) {
+  scenarios.run(main, autostart: false, files: [("short", short_script)], scene)
+}
+
+test "a script is read from a file or from standard input" with scenarios {
+  with_tool(() => {
+    expect run_command("short") == CommandResult { stdout: short_log }
+    expect run_command("-", input: short_script) == CommandResult { stdout: short_log }
+  })
+}
+
+test "a bad script exits with 1 before anything runs, and one that can't be read with 2"
+    with scenarios {
+  with_tool(() => {
+    expect run_command("-", input: short_script + "\nat 2s open \u{1b}[2J") == CommandResult {
+      exit_code: 1,
+      stderr: "powerstation: -:9: no generator is named \\x1b[2J\n",
+    }
+
+    expect run_command("-", input: "")
+      == CommandResult { exit_code: 1, stderr: "powerstation: -: there's no generator\n" }
+    expect run_command("missing") == CommandResult {
+      exit_code: 2,
+      stderr: "powerstation: \"missing\": no such file or folder\n",
+    }
+  })
+}
