@@ -21,14 +21,14 @@ at 25s valve Hekla 100%
 
 # Night falls.
 at 26s lamps Harbour 95%
-at 26s lamps OldTown 95%
+at 26s lamps OldTown 75%
 at 26s lamps Suburb  95%
 
 # Hekla's well runs dry, and later recovers.
 at 33s valve Hekla 0%
 at 41s valve Hekla 100%
-at 42s valve Hekla 12%
+at 42s valve Hekla 11%
 at 42s sync  Hekla
-at 53s valve Hekla 100%
+at 50s valve Hekla 100%
 
 at 60s end

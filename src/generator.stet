@@ -69,6 +69,15 @@ fn friction(speed: Speed) -> Int {
   half + half * speed / rated_speed
 }
 
+// The narrowest valve that holds an unloaded rotor at this speed or above, if any does.
+pub fn valve_for(speed: Speed) -> Percent? {
+  for valve in 0..=100 {
+    if admitted(valve, speed) >= friction(speed) { return valve }
+  }
+
+  none
+}
+
 // Turns the rotor for one tick, against the torque that the grid takes from it.
 pub fn Generator.spin(edit self, load: Int) {
   // The extra count makes the steam arrive exactly, where the division alone would stop short.

@@ -43,3 +43,11 @@ test "a machine that's loaded to exactly its limit recovers from a dip" {
   dipped = Generator { name: "G", rating: 60, valve: 100, steam: 50_000, speed: centihertz(4700) }
   expect hertz(after(dipped, 60, load: 45_000).speed) > 48.0
 }
+
+test valve_for {
+  centihertz(4900) => 10
+  centihertz(4999) => 20
+  centihertz(5001) => 21
+  centihertz(5079) => 96
+  centihertz(5090) => none
+}

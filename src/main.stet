@@ -2,6 +2,7 @@
 import cli
 import io
 import system
+import ./panel
 import ./script { Script }
 import ./show { Show }
 import ./wording
@@ -9,8 +10,13 @@ import ./wording
 // Runs a script of steam valves and switches on a tabletop power station.
 data Options {
   script: cli.FileOrDash,  // the script, or - for standard input
+  dials: Period = 10s,     // how much of the station's time passes between pictures of the dials
+  log_only: Bool,          // print no dials
   seed: Int = 1,           // another number makes the houses choose differently
 }
+
+type Period = Duration
+  where it >= 1ms and it.micros() % 1000 == 0, "has to be whole milliseconds, from 1ms up"
 
 Options is cli.Cli { script as "SCRIPT" }
 
@@ -19,9 +25,12 @@ fn read_script(file: cli.FileOrDash) -> Script {
   script.parse(bytes.utf8() else fail script.Mistake { line: none, message: "it isn't UTF-8 text" })
 }
 
-fn print_log(take show: Show) {
+fn print_show(take show: Show, has_dials: Bool) {
   while show.next() is some(beat) {
-    if beat is :entry(entry) { Console.print(wording.log_line(entry, show.station)) }
+    match beat {
+      :entry(entry) => Console.print(wording.log_line(entry, show.station))
+      :frame => if has_dials { Console.print("\n{panel.draw(show.station).join("\n")}\n") }
+    }
   }
 }
 
@@ -39,6 +48,6 @@ fn main() -> u8 {
     }
   }
 
-  print_log(Show.new(plan, options.seed, 1000))
+  print_show(Show.new(plan, options.seed, options.dials.ms()), not options.log_only)
   0
 }

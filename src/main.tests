@@ -29,8 +29,8 @@ fn with_tool(scene: fn()) {
 
 test "a script is read from a file or from standard input" with scenarios {
   with_tool(() => {
-    expect run_command("short") == CommandResult { stdout: short_log }
-    expect run_command("-", input: short_script) == CommandResult { stdout: short_log }
+    expect run_command("short --log-only") == CommandResult { stdout: short_log }
+    expect run_command("- --log-only", input: short_script) == CommandResult { stdout: short_log }
   })
 }
 
@@ -48,5 +48,17 @@ test "a bad script exits with 1 before anything runs, and one that can't be read
       exit_code: 2,
       stderr: "powerstation: \"missing\": no such file or folder\n",
     }
+  })
+}
+
+test "the dials are drawn among the log's lines, as often as asked and at the end" with scenarios {
+  with_tool(() => {
+    lines = run_command("short --dials 5s").stdout.lines().map(line => "{line.first_bytes(13)}")
+    expect lines.filter(line => line.starts_with("──") or line.starts_with("tick")) == [
+      "tick 0      H", "tick 0      G", "tick 1000   R", "── 5.000 ",
+      "tick 8000   G", "tick 10000  H", "── 10.000",
+      "tick 11000  G", "tick 11000  T", "── 12.000",
+    ]
+    expect run_command("short --dials {each("0s", "1500us")}").exit_code == 2
   })
 }

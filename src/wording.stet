@@ -3,15 +3,19 @@ import ./generator { Fault }
 import ./rotor { ticks_per_second, turn }
 import ./station { Entry, Station }
 import ./sync { Difference, Mismatch }
-import ./town { Shortage }
+import ./town { Hold, Shortage }
 
 pub fn hertz(speed: Int) -> Text {
   "{(F64(speed * ticks_per_second) / F64(turn)).to_fixed(2)} Hz"
 }
 
+pub fn seconds(ticks: Size) -> Text {
+  "{ticks / ticks_per_second}.{(ticks % ticks_per_second).zero_pad(3)} s"
+}
+
 fn degrees(angle: Int) -> Text { "{(F64(angle * 360) / F64(turn)).to_fixed(1)}°" }
 
-fn slip_text(slip: Int) -> Text {
+pub fn slip_text(slip: Int) -> Text {
   "{hertz(slip.abs())} {if slip < 0 { "slow" } else { "fast" }}"
 }
 
@@ -41,6 +45,14 @@ pub fn shortage_text(cause: Shortage) -> Text {
     :overload(demand, rating) => "overload, {demand} W of lamps on generators rated {rating} W"
     :slowed(demand, supply, speed) =>
       "{demand} W of lamps on {supply} W of supply slowed the grid to {hertz(speed)}"
+  }
+}
+
+pub fn hold_text(hold: Hold) -> Text {
+  match hold {
+    :dead_grid => "no generator on the grid"
+    :too_little(demand, supply) => "it would take {demand} W in all, and the supply is {supply} W"
+    :too_slow(speed) => "the grid is at {hertz(speed)}, and has to reach 49 Hz"
   }
 }
 

@@ -1,0 +1,74 @@
+import ./script
+import ./show { Show }
+
+const cast = """
+  generator Geysir 50W
+  generator Þeistareykir 20W
+  district Hospital 8 houses priority 1
+  district Harbour 32 houses priority 2
+  district Suburb 9 houses priority 3
+  district Farms 2 houses priority 4
+  at 0s lamps Harbour 100%
+  at 0s lamps Suburb 100%
+  at 0s valve Geysir 100%
+  at 0s sync Geysir
+  at 0s valve Þeistareykir 100%
+  """
+
+fn picture_at(time: Str, orders: Str = "") -> Text {
+  var played = Show.new(script.parse("{cast}\n{orders}\nat {time} end"), 1, 1 << 40)
+  while played.next() is not none {}
+  draw(played.station).join("\n")
+}
+
+test dial {
+  0, 10, 2   => "├─●─┤"
+  4, 10, 2   => "├─●─┤"
+  -6, 10, 2  => "├●┼─┤"
+  20, 10, 2  => "├─┼─●"
+  25, 10, 2  => "├─┼─▶"
+  -99, 10, 2 => "◀─┼─┤"
+}
+
+test "the whole panel" {
+  expect picture_at("20s") == """
+    ── 20.000 s ────────────────────────────────────────────────────────────────────
+                  48        50        52          behind   0    ahead       valve  gives
+    Grid          ├──────●──┼─────────┤ 49.32 Hz  38 W of lamps on 45 W of supply
+    Geysir        ├──────●──┼─────────┤ 49.32 Hz  ├────────●────────┤    0°  100%   38 W
+    Þeistareykir  ├─────────┼───●─────┤ 50.80 Hz  ├──●─────┼────────┤ -117°  100%      -
+                  open: 1.48 Hz fast; try the valve at 12%
+
+    Hospital      ▓ · █ · ▓ ▓ █ █                                                    6 W
+    Harbour       ▓ █ █ █ ▓ ▓ █ █ ▓ ▓ █ █ ▓ ▓ █ █ ▓ ▓ █ █ █ ▓ ▓ █ █ ▓ ▓ █ █ ▓       32 W
+                  ▓ █
+    Suburb        _ _ _ _ _ _ _ _ _                                                    -
+                  dark: it would take 47 W in all, and the supply is 45 W
+    Farms         _ _                                                                  -
+                  dark: Suburb comes first
+    """
+}
+
+test "a dead grid says why each generator is off, and why the town is dark" {
+  picture = picture_at("2s")
+  expect picture.contains("Grid          dead\n")
+  expect picture.contains("waiting: at 19.00 Hz, and a dead grid needs 49 to 51 Hz")
+  expect picture.count("dark: no generator on the grid") == 4
+}
+
+test "following the advice on the valve gets a generator onto the grid" {
+  orders = "at 20s valve Þeistareykir 12%\nat 20s sync Þeistareykir"
+  expect picture_at("20s").contains("try the valve at 12%")
+  expect not picture_at("40s", orders).contains("waiting")
+}
+
+test "lamps are steady on a strong grid, and flicker on a strained one" {
+  expect not picture_at("8.5s").contains("▓")
+
+  harbour = ["20s", "20.1s"].map(time => {
+    "{picture_at(time).lines().first_where(line => line.starts_with("Harbour")) else ""}"
+  })
+
+  expect harbour.all(row => row.contains("▓") and row.contains("█"))
+  expect harbour[0] != harbour[1]
+}
