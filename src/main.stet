@@ -5,6 +5,7 @@ import system
 import ./panel
 import ./script { Script }
 import ./show { Show }
+import ./watch
 import ./wording
 
 // Runs a script of steam valves and switches on a tabletop power station.
@@ -12,8 +13,9 @@ data Options {
   script: cli.FileOrDash,  // the script, or - for standard input
   dials: Period = 10s,     // how much of the station's time passes between pictures of the dials
   log_only: Bool,          // print no dials
+  watch: Bool,             // play in real time, and redraw the dials in place
   seed: Int = 1,           // another number makes the houses choose differently
-}
+} where not (watch and log_only), "--watch and --log-only can't be used together"
 
 type Period = Duration
   where it >= 1ms and it.micros() % 1000 == 0, "has to be whole milliseconds, from 1ms up"
@@ -41,6 +43,10 @@ fn report_mistake(file: cli.FileOrDash, mistake: script.Mistake) -> u8 {
 
 fn main() -> u8 {
   options = cli.read<Options>("powerstation") catch e { return cli.report(e) }
+  if options.watch and not Terminal.is_terminal(:output) {
+    return cli.report(cli.invalid("powerstation", "--watch needs a terminal"))
+  }
+
   plan = read_script(options.script) catch e {
     return match e {
       script.Mistake(mistake) => report_mistake(options.script, mistake)
@@ -48,6 +54,13 @@ fn main() -> u8 {
     }
   }
 
-  print_show(Show.new(plan, options.seed, options.dials.ms()), not options.log_only)
+  if options.watch {
+    watch.play(Show.new(plan, options.seed, watch.frame_ticks)) catch e {
+      return io.report(2, "powerstation: {e}")
+    }
+  } else {
+    print_show(Show.new(plan, options.seed, options.dials.ms()), not options.log_only)
+  }
+
   0
 }

@@ -1,5 +1,6 @@
 // These tests run the real main on a simulated machine.
-import server/scenarios { CommandResult, run_command }
+import extra/tui
+import server/scenarios { CommandResult, HostProcess, run_command, start_command }
 
 const short_script = """
   generator Geysir 20W
@@ -60,5 +61,46 @@ test "the dials are drawn among the log's lines, as often as asked and at the en
       "tick 11000  G", "tick 11000  T", "── 12.000",
     ]
     expect run_command("short --dials {each("0s", "1500us")}").exit_code == 2
+  })
+}
+
+fn screen_lines(process: HostProcess, columns: Int, rows: Int) -> List<Text> {
+  var pane = tui.Pane.new(columns, rows, 0)
+  _ = pane.push(process.terminal_output().bytes)
+  pane.frame(0).text().trim_end().lines().map(line => "{line.trim_end()}")
+}
+
+test "watching takes the script's own time, and leaves the log and the last panel" with scenarios {
+  with_tool(() => {
+    process = start_command("short --watch", has_terminal: true)
+    expect process.wait_for_exit(11.9s) is none
+    expect process.wait_for_exit(200ms) == 0
+
+    printed = run_command("short --dials 1h").stdout.trim_end().replace("\n\n──", "\n──")
+    expect screen_lines(process, 80, 24).join("\n") == printed
+  })
+}
+
+test "a small window gets the top of the panel, and no scraps of earlier ones" with scenarios {
+  with_tool(() => {
+    process = start_command("short --watch", has_terminal: true)
+    process.resize(40, 5)
+    expect process.wait_for_exit(1m) == 0
+
+    lines = screen_lines(process, 40, 100)
+    expect lines.count(line => line.starts_with("──")) == 1
+    expect lines.count(line => line.starts_with("tick")) == 7
+    expect lines.last_items(2) == ["Grid      dead", "(5 more lines need a taller window)"]
+  })
+}
+
+test "--watch is refused without a terminal, or with --log-only" with scenarios {
+  with_tool(() => {
+    expect run_command("short --watch") == CommandResult {
+      exit_code: 2,
+      stderr: "powerstation: --watch needs a terminal (see --help)\n",
+    }
+
+    expect run_command("short --watch --log-only").stderr.contains("can't be used together")
   })
 }
