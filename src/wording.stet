@@ -44,7 +44,7 @@ pub fn shortage_text(cause: Shortage) -> Text {
     :dead_grid => "no generator on the grid"
     :overload(demand, rating) => "overload, {demand} W of lamps on generators rated {rating} W"
     :slowed(demand, supply, speed) =>
-      "{demand} W of lamps on {supply} W of supply slowed the grid to {hertz(speed)}"
+      "supply short, {supply} W for {demand} W of lamps, at {hertz(speed)}"
   }
 }
 

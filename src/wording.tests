@@ -48,5 +48,5 @@ test "a trip names its cause" {
   expect line_for(:district_tripped(1, :overload(31, 20)))
     == "TRIP Höfn: overload, 31 W of lamps on generators rated 20 W"
   expect line_for(:district_tripped(1, :slowed(40, 32, centihertz(4849))))
-    == "TRIP Höfn: 40 W of lamps on 32 W of supply slowed the grid to 48.49 Hz"
+    == "TRIP Höfn: supply short, 32 W for 40 W of lamps, at 48.49 Hz"
 }
