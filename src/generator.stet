@@ -44,12 +44,15 @@ pub data Generator {
   name: Text,
   rating: Rating,
   valve: Percent = 0,
-  steam: Steam = 0,
+  steam_in_pipe: Size = 0,
   phase: Phase = 0,
   speed: Speed = 0,
   switch: Switch = :open,
   motored_for: Size = 0,  // Ticks in a row.
 }
+
+// A fixed share of what's in the pipe reaches the turbine in each tick.
+fn Generator.steam(self) -> Int { @steam_in_pipe / steam_lag_ticks }
 
 // The steam that gets past both the valve and the governor.
 fn admitted(valve: Percent, speed: Speed) -> Steam {
@@ -80,12 +83,10 @@ pub fn valve_for(speed: Speed) -> Percent? {
 
 // Turns the rotor for one tick, against the torque that the grid takes from it.
 pub fn Generator.spin(edit self, load: Int) {
-  // The extra count makes the steam arrive exactly, where the division alone would stop short.
-  gap = admitted(@valve, @speed) - @steam
-  @steam += gap / steam_lag_ticks + gap.sign()
+  @steam_in_pipe += admitted(@valve, @speed) - @steam()
 
   // Friction can stop a rotor, but can't turn it backward.
-  speed = max(@speed + @steam - friction(@speed) - load, 0)
+  speed = max(@speed + @steam() - friction(@speed) - load, 0)
   @speed = Speed.of(speed) else panic("the governor keeps a rotor far below 500 Hz")
   @phase = rotor.advanced(@phase, @speed)
 

@@ -34,13 +34,20 @@ test "a load slows the rotor until the governor lets in enough steam" {
 test "with the valve shut, the steam stops altogether and the rotor coasts to rest" {
   var machine = after(Generator { name: "G", rating: 60, valve: 100 }, 10)
   machine.valve = 0
-  expect after(machine, 3).steam == 0
+  expect after(machine, 3).steam() == 0
   expect after(machine, 30).speed > 0
   expect after(machine, 70).speed == 0
 }
 
 test "a machine that's loaded to exactly its limit recovers from a dip" {
-  dipped = Generator { name: "G", rating: 60, valve: 100, steam: 50_000, speed: centihertz(4700) }
+  dipped = Generator {
+    name: "G",
+    rating: 60,
+    valve: 100,
+    steam_in_pipe: 50_000 * 256,
+    speed: centihertz(4700),
+  }
+
   expect hertz(after(dipped, 60, load: 45_000).speed) > 48.0
 }
 
@@ -50,4 +57,10 @@ test valve_for {
   centihertz(5001) => 21
   centihertz(5079) => 96
   centihertz(5090) => none
+}
+
+test "a small change of steam lags as much as a large one" {
+  var machine = Generator { name: "G", rating: 60, valve: each(1, 3, 100) }
+  for _ in 0..256 { machine.spin(0) }
+  expect machine.steam() * 100 / (machine.valve * 500) == 63
 }

@@ -83,3 +83,42 @@ test "connected machines fall into step, whatever their valves" (samples: Sample
   grid = live(generators)
   expect generators.all(machine => hertz(machine.speed - grid.speed).abs() < 0.01)
 }
+
+// The plain version of a whole machine, in hertz, turns and shares of its rating.
+data PlainMachine { rating: F64, valve: F64, steam: F64, hertz: F64, turns: F64 }
+
+fn plain_tick(before: [PlainMachine], lamp_watts: F64) -> List<PlainMachine> {
+  var total_rating = 0.0
+  for machine in before { total_rating += machine.rating }
+  before.map(machine => {
+    var load = lamp_watts / total_rating
+    for other in before {
+      drag = 2.0 * (tau * (machine.turns - other.turns)).sin() + (machine.hertz - other.hertz) / 3.0
+      load += drag * other.rating / total_rating
+    }
+
+    wanted = machine.valve * ((51.0 - machine.hertz) / 2.0).clamp(0.0, 1.0)
+    steam = machine.steam + (wanted - machine.steam) / 256.0
+    friction = 0.05 + 0.05 * machine.hertz / 50.0
+    speed = machine.hertz + (steam - friction - load) * hertz(50_000)
+    PlainMachine { ..machine, steam, hertz: speed, turns: machine.turns + speed / 1000.0 }
+  })
+}
+
+test "the integer machines follow a plain floating-point model, tick by tick" (samples: Samples) {
+  var generators = machines(samples)
+  var plain = samples.map(sample => PlainMachine {
+    rating: F64(sample.rating),
+    valve: F64(sample.valve) / 100.0,
+    steam: 0.0,
+    hertz: F64(sample.hundredths) / 100.0,
+    turns: F64(sample.angle) / 360.0,
+  })
+
+  lamp_watts = live(generators).supply / 2
+  for _ in 0..3000 {
+    spin_all(edit generators, survey(generators), lamp_watts)
+    plain = plain_tick(plain, F64(lamp_watts))
+    for i, machine in generators { expect (hertz(machine.speed) - plain[i].hertz).abs() < 0.01 }
+  }
+}

@@ -16,7 +16,7 @@ const short_script = """
 const short_log = """
   tick 0      Hospital: 100% of houses want light
   tick 0      Geysir: valve set to 100%
-  tick 1000   REFUSED Geysir: at 8.14 Hz, and a dead grid needs 49 to 51 Hz
+  tick 1000   REFUSED Geysir: at 8.12 Hz, and a dead grid needs 49 to 51 Hz
   tick 8000   Geysir: switch closed, and the grid is live
   tick 10000  Hospital: connected
   tick 11000  Geysir: switch open

@@ -34,14 +34,14 @@ test "the whole panel" {
   expect picture_at("20s") == """
     ── 20.000 s ────────────────────────────────────────────────────────────────────
                   48        50        52          behind   0    ahead       valve  gives
-    Grid          ├──────●──┼─────────┤ 49.32 Hz  38 W of lamps on 45 W of supply
-    Geysir        ├──────●──┼─────────┤ 49.32 Hz  ├────────●────────┤    0°  100%   38 W
-    Þeistareykir  ├─────────┼───●─────┤ 50.80 Hz  ├──●─────┼────────┤ -117°  100%      -
-                  open: 1.48 Hz fast; try the valve at 12%
+    Grid          ├──────●──┼─────────┤ 49.33 Hz  38 W of lamps on 45 W of supply
+    Geysir        ├──────●──┼─────────┤ 49.33 Hz  ├────────●────────┤    0°  100%   38 W
+    Þeistareykir  ├─────────┼───●─────┤ 50.80 Hz  ├──●─────┼────────┤ -115°  100%      -
+                  open: 1.47 Hz fast; try the valve at 12%
 
-    Hospital      ▓ · █ · ▓ ▓ █ █                                                    6 W
-    Harbour       ▓ █ █ █ ▓ ▓ █ █ ▓ ▓ █ █ ▓ ▓ █ █ ▓ ▓ █ █ █ ▓ ▓ █ █ ▓ ▓ █ █ ▓       32 W
-                  ▓ █
+    Hospital      █ · ▓ · █ █ █ ▓                                                    6 W
+    Harbour       █ █ ▓ ▓ █ █ █ ▓ ▓ █ █ ▓ ▓ █ █ ▓ ▓ █ █ ▓ ▓ █ █ █ ▓ ▓ █ █ ▓ ▓       32 W
+                  █ █
     Suburb        _ _ _ _ _ _ _ _ _                                                    -
                   dark: it would take 47 W in all, and the supply is 45 W
     Farms         _ _                                                                  -
@@ -52,7 +52,7 @@ test "the whole panel" {
 test "a dead grid says why each generator is off, and why the town is dark" {
   picture = picture_at("2s")
   expect picture.contains("Grid          dead\n")
-  expect picture.contains("waiting: at 19.00 Hz, and a dead grid needs 49 to 51 Hz")
+  expect picture.contains("waiting: at 18.96 Hz, and a dead grid needs 49 to 51 Hz")
   expect picture.count("dark: no generator on the grid") == 4
 }
 
