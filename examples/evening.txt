@@ -8,27 +8,28 @@ district Harbour  18 houses priority 2
 district OldTown  22 houses priority 3
 district Suburb   20 houses priority 4
 
-# Geysir starts the grid. Hekla runs up beside it.
+# Geysir starts the grid, and Hekla runs up beside it.
 at 0s  valve Geysir 100%
 at 0s  sync  Geysir
 at 5s  valve Hekla 100%
 
-# Far too fast to join. Trim its valve, and let it wait for its moment.
-at 15s close Hekla
-at 15s valve Hekla 12%
-at 17s sync  Hekla
-at 25s valve Hekla 100%
+# Hekla is far too fast to join. Trim its valve, and let it wait for its moment.
+at 13s close Hekla
+at 13s valve Hekla 12%
+at 13s sync  Hekla
+at 32s valve Hekla 100%
 
 # Night falls.
-at 26s lamps Harbour 95%
-at 26s lamps OldTown 75%
-at 26s lamps Suburb  95%
+at 32s lamps Hospital 100%
+at 32s lamps Harbour  100%
+at 32s lamps OldTown  100%
+at 32s lamps Suburb   90%
 
 # Hekla's well runs dry, and later recovers.
-at 33s valve Hekla 0%
-at 41s valve Hekla 100%
-at 42s valve Hekla 11%
-at 42s sync  Hekla
-at 50s valve Hekla 100%
+at 38s valve Hekla 0%
+at 43s valve Hekla 100%
+at 44s valve Hekla 17%
+at 44s sync  Hekla
+at 58s valve Hekla 100%
 
-at 60s end
+at 65s end

@@ -1,0 +1,42 @@
+#!/bin/sh
+# Runs the built program, $PROGRAM, at full size: the largest station, and a whole day.
+set -eu
+
+expect_count() {
+  found=$(grep -c -- "$2" "$1" || true)
+  [ "$found" = "$3" ] || { echo "expected $3 lines with '$2' in $1, but found $found"; exit 1; }
+}
+
+# As many generators as a script may have, and districts of the largest size.
+awk 'BEGIN {
+  for (i = 1; i <= 10000; i++) {
+    print "generator G" i " 10000W\nat 0s valve G" i " 100%\nat 0s sync G" i "\nat 12s open G" i
+  }
+  for (i = 3; i >= 1; i--) print "district D" i " 10000 houses priority " i
+  print "at 13s end"
+}' > largest
+"$PROGRAM" largest > largest.out
+expect_count largest.out 'switch closed' 10000
+grep TRIP largest.out > trips
+diff - trips <<END
+tick 12000  TRIP D3: no generator on the grid
+tick 12000  TRIP D2: no generator on the grid
+tick 12000  TRIP D1: no generator on the grid
+END
+
+# Two unlike machines carry exactly what their valves allow, all day. Rounding mustn't trip them.
+cat > day <<END
+generator Geysir 50W
+generator Hekla 30W
+district Town 57 houses priority 1
+at 0s lamps Town 100%
+at 0s valve Geysir 100%
+at 0s valve Hekla 100%
+at 0s sync Geysir
+at 0s sync Hekla
+at 10s valve Hekla 50%
+at 86400s end
+END
+"$PROGRAM" day --dials 1h > day.out
+expect_count day.out TRIP 0
+expect_count day.out '^Grid .* 49.0. Hz  57 W of lamps on 57 W of supply' 24
