@@ -91,6 +91,9 @@ pub fn Station.run_until(edit self, stop: Size) -> Entry? {
     @tick == stop and has_same_switches(old self, self)
   }
 
+  // So what `work_relays` claims of its events is true of every entry.
+  claim if result is some(entry) { last Station.work_relays returned some(entry.event) }
+
   while @tick < stop {
     invariant @tick <= stop and has_same_switches(old self, self)
 
@@ -110,6 +113,8 @@ pub fn Station.settle(edit self) -> Entry? {
   } else {
     has_same_switches(old self, self)
   }
+
+  claim if result is some(entry) { last Station.work_relays returned some(entry.event) }
 
   event = try @work_relays(survey(@generators))
   Entry { tick: @tick, event }

@@ -41,7 +41,11 @@ pub fn Town.demand_of(self, count: Size) -> Size {
   @districts[..count].sum(district => district.watts)
 }
 
-pub fn Town.demand(self) -> Size { @demand_of(@served) }
+pub fn Town.demand(self) -> Size {
+  claim result == @districts[..@served].sum(district => district.watts)
+
+  @demand_of(@served)
+}
 
 pub fn shortage(demand: Size, reading: Grid?) -> Shortage? {
   live = reading else return :dead_grid
