@@ -11,6 +11,9 @@ SPEC.md is a brief, so these are decisions that the owner may want to change.
   rotors have slowed below 48.5 Hz. A brief shortage is ridden out on the rotors' momentum. A dead
   grid, or a load above 150% of the connected generators' ratings, trips at once.
 - **Do districts come back?** The brief doesn't say. They do, by themselves, most important first.
+- **Are there limits?** The brief gives none. A rating stops at 10,000 W and a station at 10,000
+  generators, so that the grid's sums fit in 64 bits. A district stops at 10,000 houses, since each
+  is stored and drawn.
 
 ## Rules that must always hold
 1. A generator's switch never closes unless its speed and phase are close to the grid's, and it isn't
@@ -22,3 +25,19 @@ SPEC.md is a brief, so these are decisions that the owner may want to change.
 5. Connected machines pull each other into step, and the pull makes no power of its own.
 6. The inner loop never allocates.
 7. The same script and seed always give the same log, however often the dials are drawn.
+
+## Other rules that a user would notice
+- Within a tick, orders go first, then generators trip, then waiting ones join, and then districts
+  trip or reconnect. So a waiting generator can take over a grid that dies, with no blackout.
+- The priority order is strict. A district with no lamps on still trips in its turn, and a small one
+  stays dark behind a more important one that the supply can't carry.
+- Several districts can trip on one tick, each with its own line, until the rest can be carried.
+- The grid's speed and phase are the connected machines' means, weighted by their ratings.
+- A generator that has tripped stays off until the script closes or syncs it again.
+- A refused `close` doesn't call off a `sync`.
+- Each house chooses afresh once in 4 s, so a `lamps` order takes that long to reach them all. Houses
+  go on choosing while they're dark. Their choices depend on the seed and the district's priority.
+- A name is one word without `#` or control characters. Case matters, and no two things share a name.
+- A script needs a generator, but no district. An order after the end is a mistake.
+- The dials are also drawn at the end. `--watch` ignores `--dials`, draws 20 times a second, and cuts
+  the panel to the window's size.
