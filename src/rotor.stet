@@ -1,5 +1,4 @@
 // The integer arithmetic of a turning rotor: its phase, its speed and the sine table.
-import arrays
 import math { tau }
 
 pub const ticks_per_second = 1000
@@ -45,10 +44,17 @@ const table_bits = 12
 const table_size = 1 << table_bits
 const entry_bits = 32 - table_bits
 
-const sines: [i32; table_size] = arrays.filled_by(entry => {
-  exact = (tau * F64(entry) / F64(table_size)).sin() * F64(sine_scale)
-  i32(exact.round().to_int() else panic("a sine is finite"))
-})
+const sines = sine_table()
+
+fn sine_table() -> [i32; table_size] {
+  var entries = [i32(0); table_size]
+  for entry in 0..table_size {
+    exact = (tau * F64(entry) / F64(table_size)).sin() * F64(sine_scale)
+    entries[entry] = i32(exact.round().to_int() else panic("a sine is finite"))
+  }
+
+  entries
+}
 
 // Looks up the nearest entry, so that leading and lagging by the same angle pull equally hard.
 pub fn sine(phase: Phase) -> Sine { sines[(phase +% (1 << (entry_bits - 1))) >> entry_bits] }
