@@ -31,6 +31,8 @@ pub type Town {
 pub fn Town.new(take districts: List<District>) -> Town { Town { districts } }
 
 pub fn Town.set_chance(edit self, district: Size, chance: Percent) {
+  claim is_same_order(old @districts, @districts)
+
   @districts[district].chance = chance
 }
 
@@ -126,8 +128,12 @@ pub fn Town.reconnect(edit self, reading: Grid?) -> Bool {
 
 // Lets one tick pass.
 pub fn Town.step(edit self, reading: Grid?) {
-  claim @served == old @served
+  claim @served == old @served, is_same_order(old @districts, @districts)
 
   @settled_for = if @can_grow(reading) { @settled_for + 1 } else { 0 }
   for edit district in @districts { district.step() }
+}
+
+spec fn is_same_order(before: [District], after: [District]) -> Bool {
+  before.size == after.size and every i in 0..before.size { before[i].name == after[i].name }
 }
