@@ -2,7 +2,7 @@
 //
 // Every machine is the same model at a different scale, so a torque is a share of the machine's own
 // rating, and the inner loop never has to divide by a machine's size.
-import ./rotor { Phase, Speed, centihertz }
+import ./rotor { Phase, Speed, at_least_centihertz, centihertz }
 
 // This keeps the grid's weighted sums within 64 bits.
 pub const max_rating = 10_000
@@ -29,7 +29,7 @@ pub const governor_shut = centihertz(5100)
 // The steam takes about this long to follow the valve and the governor.
 const steam_lag_ticks = 256
 
-const stall_speed = centihertz(4000)
+const stall_speed = at_least_centihertz(4000)
 
 // How long the other machines may drive one that's starved of steam.
 pub const motoring_ticks = 2000
@@ -92,13 +92,34 @@ pub fn Generator.spin(edit self, load: Int) {
 
   // A machine with steam to spare may idle on a lightly loaded grid, and is needed when lamps
   // return.
-  is_motored = @valve < friction_percent and load < -full_steam / 100
-  @motored_for = if is_motored { @motored_for + 1 } else { 0 }
+  is_driven = @valve < friction_percent and load < -full_steam / 100
+  @motored_for = if is_driven { @motored_for + 1 } else { 0 }
 }
 
 // Returns why the machine has to leave the grid, if it does.
 pub fn Generator.fault(self) -> Fault? {
+  claim (result is not none) == must_trip(self)
+  claim if result is some(cause) { is_true_fault(cause, self) }
+
   if @switch != :closed { return none }
   if @speed < stall_speed { return :stalled(@speed) }
   if @motored_for >= motoring_ticks and @valve < friction_percent { :motored } else { none }
+}
+
+// The rules below are in hertz, ticks and percent, without the code's constants.
+spec fn is_stalled(machine: Generator) -> Bool { machine.speed * 1000 < 40 * 4_294_967_296 }
+
+spec fn is_motored(machine: Generator) -> Bool {
+  machine.motored_for >= 2000 and machine.valve < 10
+}
+
+pub spec fn must_trip(machine: Generator) -> Bool {
+  machine.switch == :closed and (is_stalled(machine) or is_motored(machine))
+}
+
+pub spec fn is_true_fault(cause: Fault, machine: Generator) -> Bool {
+  match cause {
+    :stalled(speed) => speed == machine.speed and is_stalled(machine)
+    :motored => is_motored(machine) and not is_stalled(machine)
+  }
 }

@@ -64,3 +64,19 @@ test "a small change of steam lags as much as a large one" {
   for _ in 0..256 { machine.spin(0) }
   expect machine.steam() * 100 / (machine.valve * 500) == 63
 }
+
+fn fault_of(switch: Switch, speed: Speed, valve: Percent, motored_for: Size) -> Fault? {
+  Generator { name: "G", rating: 60, switch, speed, valve, motored_for }.fault()
+}
+
+// 40 Hz is 171,798,691.84 counts in a tick.
+test fault_of {
+  :closed, 171_798_692, 100, 0   => none
+  :closed, 171_798_691, 100, 0   => :stalled(171_798_691)
+  :closed, rated_speed, 9, 1999  => none
+  :closed, rated_speed, 9, 2000  => :motored
+  :closed, rated_speed, 10, 2000 => none  // The valve was opened just in time.
+  :closed, 171_798_691, 0, 2000  => :stalled(171_798_691)
+  :open, 0, 0, 2000              => none
+  :waiting, 0, 0, 2000           => none
+}

@@ -23,6 +23,13 @@ pub fn centihertz(hundredths: u16) -> Speed {
   Int(hundredths) * turn / (100 * ticks_per_second)
 }
 
+// The same, rounded up, for a limit that speeds mustn't fall below.
+pub fn at_least_centihertz(hundredths: u16) -> Speed {
+  require hundredths < 50_000
+
+  (Int(hundredths) * turn).ceil_div(100 * ticks_per_second)
+}
+
 pub fn advanced(phase: Phase, speed: Speed) -> Phase {
   claim Int(result) == (Int(phase) + speed) % turn
 

@@ -3,7 +3,7 @@
 // Each call moves at most one switch, and returns the entry for the log. So there's no buffer of
 // events to allocate or to overflow, and no switch can move without being reported.
 import ./district { District }
-import ./generator { Fault, Generator, Percent }
+import ./generator { Fault, Generator, Percent, is_true_fault, must_trip }
 import ./grid { Grid, survey }
 import ./sync { Difference, Mismatch, may_close }
 import ./town { Shortage, Town, is_short, is_true }
@@ -131,16 +131,10 @@ fn Station.work_relays(edit self, reading: Grid?) -> Event? {
   }
 
   claim if result is some(:generator_tripped(index, cause)) {
-    (old @generators)[index].fault() == cause
+    is_true_fault(cause, (old @generators)[index])
   }
 
-  claim if result is none {
-    identical(self, old self)
-      and (@town.served == 0 or not is_short(@town.demand(), reading))
-      and every machine in @generators {
-        not (machine.switch == :waiting and may_close(machine, reading))
-      }
-  }
+  claim if result is none { identical(self, old self) and is_settled(self, reading) }
 
   for index in 0..@generators.size {
     cause = @generators[index].fault() else continue
@@ -159,14 +153,23 @@ fn Station.work_relays(edit self, reading: Grid?) -> Event? {
 }
 
 fn Station.step(edit self, reading: Grid?) {
-  // Time never moves on while a shortage is unanswered.
   proved require reading == survey(@generators)
-  proved require @town.served == 0 or not is_short(@town.demand(), reading)
+
+  // Time never moves on while a relay still has to act.
+  proved require is_settled(self, reading)
   claim @tick == old @tick + 1, has_same_switches(old self, self)
 
   grid.spin_all(edit @generators, reading, @town.demand())
   @town.step(reading)
   @tick += 1
+}
+
+// Whether no district or generator has to trip, and no waiting generator may join.
+spec fn is_settled(station: Station, reading: Grid?) -> Bool {
+  (station.town.served == 0 or not is_short(station.town.demand(), reading))
+    and every machine in station.generators {
+      not must_trip(machine) and not (machine.switch == :waiting and may_close(machine, reading))
+    }
 }
 
 spec fn closes_only_in_step(before: [Generator], after: [Generator]) -> Bool {

@@ -92,6 +92,19 @@ test "a lone generator with its valve shut drops the town, and later stalls" {
   ]
 }
 
+test "a generator stalls on the tick that it passes 40 Hz" {
+  var station = lit_station()
+  _ = station.obey(:valve(0, 0))
+  var just_before = copy station
+  some(Entry { tick, event: :generator_tripped(0, :stalled(speed)) }) =
+    station.entries_until(60_000).last() else panic("expected a stall")
+  expect hertz(speed) < 40.0
+
+  _ = just_before.entries_until(tick - 1)
+  expect just_before.generators[0].switch == :closed
+  expect hertz(just_before.generators[0].speed) >= 40.0
+}
+
 // Both generators share a town whose lamps are all off, at tick 60,000.
 fn idling_pair() -> Station {
   var station = lit_station()

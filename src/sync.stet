@@ -1,13 +1,13 @@
 // The rule for closing a generator's switch.
 import ./generator { Generator }
 import ./grid { Grid }
-import ./rotor { Angle, Speed, centihertz, lead, turn }
+import ./rotor { Angle, Speed, at_least_centihertz, centihertz, lead, turn }
 
 const max_slip = centihertz(20)
 const max_angle = turn * 10 / 360
 
-// The speeds at which a generator may start a dead grid. The first is rounded up.
-const slowest_start = centihertz(4900) + 1
+// The speeds at which a generator may start a dead grid.
+const slowest_start = at_least_centihertz(4900)
 const fastest_start = centihertz(5100)
 
 // How much faster than the grid a machine is, and how far ahead of it.
