@@ -33,6 +33,8 @@ SPEC.md is a brief, so these are decisions that the owner may want to change.
   stays dark behind a more important one that the supply can't carry.
 - Several districts can trip on one tick, each with its own line, until the rest can be carried.
 - The grid's speed and phase are the connected machines' means, weighted by their ratings.
+- A generator counts as driven while the others give it more than 1% of its rating. One tick's break,
+  or one with its valve at 10% or more, starts the 2 s again. If it has also stalled, that's the cause.
 - A generator that has tripped stays off until the script closes or syncs it again.
 - A refused `close` doesn't call off a `sync`.
 - Each house chooses afresh once in 4 s, so a `lamps` order takes that long to reach them all. Houses

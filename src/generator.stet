@@ -83,6 +83,8 @@ pub fn valve_for(speed: Speed) -> Percent? {
 
 // Turns the rotor for one tick, against the torque that the grid takes from it.
 pub fn Generator.spin(edit self, load: Int) {
+  claim has_turned(old self, self, load)
+
   @steam_in_pipe += admitted(@valve, @speed) - @steam()
 
   // Friction can stop a rotor, but can't turn it backward.
@@ -107,6 +109,16 @@ pub fn Generator.fault(self) -> Fault? {
 }
 
 // The rules below are in hertz, ticks and percent, without the code's constants.
+
+// Whether one tick has passed for a machine, under this load. The others drive it if they give it
+// more than 1% of its rating, and any tick in which they don't starts the count again.
+pub spec fn has_turned(before: Generator, after: Generator, load: Int) -> Bool {
+  is_driven = before.valve < 10 and -load * 100 > full_steam
+  after.motored_for == (if is_driven { before.motored_for + 1 } else { 0 })
+    and Int(after.phase) == (Int(before.phase) + after.speed) % 4_294_967_296
+    and (after.rating, after.valve, after.switch) == (before.rating, before.valve, before.switch)
+}
+
 spec fn is_stalled(machine: Generator) -> Bool { machine.speed * 1000 < 40 * 4_294_967_296 }
 
 spec fn is_motored(machine: Generator) -> Bool {

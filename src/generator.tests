@@ -80,3 +80,28 @@ test fault_of {
   :open, 0, 0, 2000              => none
   :waiting, 0, 0, 2000           => none
 }
+
+// Each spell is a number of ticks, a valve and a load. Returns the tick of the first fault. The
+// speed is held, as a large grid would hold it.
+fn fault_tick(spells: [(Int, Percent, Int)]) -> Int? {
+  var machine = Generator { name: "G", rating: 60, switch: :closed }, tick = 0
+  for (ticks, valve, load) in spells {
+    for _ in 0..ticks {
+      machine.valve = valve
+      machine.speed = rated_speed
+      machine.spin(load)
+      tick += 1
+      if machine.fault() is not none { return tick }
+    }
+  }
+
+  none
+}
+
+test fault_tick {
+  [(9000, 9, -501)]                                    => 2000
+  [(9000, 9, -500)]                                    => none  // This is just 1% of the rating.
+  [(9000, 10, -5000)]                                  => none
+  [(1999, 0, -5000), (1, 0, 0), (9000, 0, -5000)]      => 4000
+  [(1999, 0, -5000), (1, 10, -5000), (9000, 0, -5000)] => 4000
+}

@@ -1,5 +1,5 @@
 // What the connected generators amount to together, and how they pull on one another.
-import ./generator { Generator, friction_percent, full_steam }
+import ./generator { Generator, friction_percent, full_steam, has_turned }
 import ./rotor { Phase, Speed, centihertz, cosine, lead, sine, sine_scale }
 
 // With `generator.max_rating`, this keeps the weighted sums within 64 bits.
@@ -86,7 +86,7 @@ pub fn Grid.lamp_torque(self, watts: Size) -> Int { watts * full_steam / @rating
 
 // Turns every rotor for one tick. `grid` has to be the survey of these generators.
 pub fn spin_all(edit generators: [Generator], grid: Grid?, lamp_watts: Size) {
-  claim every i in 0..generators.size { generators[i].switch == (old generators)[i].switch }
+  claim have_turned(old generators, generators, grid, lamp_watts)
 
   lamp_torque = grid.map(live => live.lamp_torque(lamp_watts)) else 0
   for edit machine in generators {
@@ -94,6 +94,17 @@ pub fn spin_all(edit generators: [Generator], grid: Grid?, lamp_watts: Size) {
       machine.spin(lamp_torque + live.pull(machine))
     } else {
       machine.spin(0)
+    }
+  }
+}
+
+// A connected machine bears the lamps and the others' pull, and any other runs free.
+pub spec fn have_turned(before: [Generator], after: [Generator], grid: Grid?, watts: Size) -> Bool {
+  before.size == after.size and every i in 0..before.size {
+    if before[i].switch == :closed and grid is some(live) {
+      has_turned(before[i], after[i], watts * full_steam / live.rating + live.pull(before[i]))
+    } else {
+      has_turned(before[i], after[i], 0)
     }
   }
 }

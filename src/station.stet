@@ -45,6 +45,7 @@ pub fn Station.obey(edit self, order: Order) -> Entry {
   claim result.tick == @tick, @tick == old @tick, @town.served == old @town.served
   claim is_reported(old self, self, result.event)
   claim closes_only_in_step(old @generators, @generators)
+  claim have_same_motion(old @generators, @generators)
   claim if order is :close(index) and may_close((old @generators)[index], survey(old @generators)) {
     @generators[index].switch == :closed
   }
@@ -125,6 +126,7 @@ fn Station.work_relays(edit self, reading: Grid?) -> Event? {
   proved require reading == survey(@generators)
   claim @tick == old @tick
   claim closes_only_in_step(old @generators, @generators)
+  claim have_same_motion(old @generators, @generators)
   claim if result is some(event) { is_reported(old self, self, event) }
   claim if result is some(:district_tripped(_, cause)) {
     is_true(cause, (old @town).demand(), reading)
@@ -158,6 +160,7 @@ fn Station.step(edit self, reading: Grid?) {
   // Time never moves on while a relay still has to act.
   proved require is_settled(self, reading)
   claim @tick == old @tick + 1, has_same_switches(old self, self)
+  claim grid.have_turned(old @generators, @generators, reading, (old @town).demand())
 
   grid.spin_all(edit @generators, reading, @town.demand())
   @town.step(reading)
@@ -177,6 +180,13 @@ spec fn closes_only_in_step(before: [Generator], after: [Generator]) -> Bool {
     if before[i].switch != :closed and after[i].switch == :closed {
       may_close(before[i], survey(before))
     }
+  }
+}
+
+// Only time moves a rotor, or counts how long it has been driven.
+spec fn have_same_motion(before: [Generator], after: [Generator]) -> Bool {
+  before.size == after.size and every i in 0..before.size {
+    after[i] == Generator { ..before[i], valve: after[i].valve, switch: after[i].switch }
   }
 }
 

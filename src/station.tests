@@ -124,6 +124,18 @@ test "a generator that the other has to drive is tripped, and the town stays con
     == [Entry { tick: 62_000, event: :generator_tripped(1, :motored) }]
 }
 
+test "a break in being driven starts the two seconds again" {
+  (pause, resume) = each((Order.valve(1, 10), Order.valve(1, 0)), (Order.open(1), Order.close(1)))
+  var station = idling_pair()
+  _ = station.obey(:valve(1, 0))
+  expect station.entries_until(61_500) == []
+  _ = station.obey(pause)
+  expect station.entries_until(61_501) == []
+  _ = station.obey(resume)
+  expect station.entries_until(90_000)
+    == [Entry { tick: 63_501, event: :generator_tripped(1, :motored) }]
+}
+
 test "a generator that idles with steam to spare stays on the grid" {
   var station = idling_pair()
   _ = station.obey(:valve(1, 15))
