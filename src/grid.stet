@@ -1,6 +1,6 @@
 // What the connected generators amount to together, and how they pull on one another.
 import ./generator { Generator, friction_percent, full_steam, has_turned }
-import ./rotor { Phase, Speed, centihertz, cosine, lead, sine, sine_scale }
+import ./rotor { Phase, Speed, angle_from, centihertz, cosine, lead, sine, sine_scale, turn }
 
 // With `generator.max_rating`, this keeps the weighted sums within 64 bits.
 pub const max_generators = 10_000
@@ -34,10 +34,20 @@ pub fn survey(generators: [Generator]) -> Grid? {
       and grid.speed == generators.sum(weighted_speed) / grid.rating
   }
 
+  claim if result is some(grid) {
+    generators.first_where(machine => machine.switch == :closed) is some(first)
+      and grid.origin == first.phase
+      and angle_from(grid.origin, grid.phase)
+        == weighted_angles(generators, grid.origin) / grid.rating
+  }
+
   // Phases wrap, so they can only be averaged as angles from one of the machines.
   origin = (try generators.first_where(machine => machine.switch == :closed)).phase
   var rating = 0, centiwatts = 0, speeds = 0, angles = 0, sines = 0, cosines = 0
-  for machine in generators {
+  for at, machine in generators {
+    invariant angles == weighted_angles(generators[..at], origin)
+    invariant -rating * (turn / 2) <= angles <= rating * (turn / 2 - 1)
+
     if machine.switch != :closed { continue }
     rating += machine.rating
     centiwatts += machine.rating * (machine.valve - friction_percent)
@@ -68,6 +78,59 @@ spec fn spare_centiwatts(machine: Generator) -> Int {
 
 spec fn weighted_speed(machine: Generator) -> Int {
   if machine.switch == :closed { machine.rating * machine.speed } else { 0 }
+}
+
+spec fn weighted_angles(generators: [Generator], start: Int) -> Int {
+  generators.sum(machine => connected_rating(machine) * angle_from(start, machine.phase))
+}
+
+// Whether every connected machine is at most this far from a phase.
+pub spec fn are_within(generators: [Generator], reach: Int, center: Phase) -> Bool {
+  every machine in generators {
+    if machine.switch == :closed { -reach <= angle_from(center, machine.phase) <= reach }
+  }
+}
+
+// While the machines fit in less than half a turn, it doesn't matter which of them is listed first,
+// or where the counter wraps. The grid's phase is among theirs, and is their mean to within a
+// count.
+pub proof fn phase_is_the_mean(generators: [Generator], reach: Int, center: Phase) {
+  require reach < turn / 4 and are_within(generators, reach, center)
+  claim if survey(generators) is some(grid) { -reach <= angle_from(center, grid.phase) <= reach }
+  claim if survey(generators) is some(grid) {
+    error = angle_from(center, grid.phase) * grid.rating - weighted_angles(generators, center)
+    -grid.rating < error < grid.rating
+  }
+
+  if survey(generators) is some(grid) {
+    shift = angle_from(center, grid.origin)
+    prove -reach <= shift <= reach
+    shifting_angles(generators, reach, center, grid.origin)
+    angles = weighted_angles(generators, grid.origin)
+    mean = angles / grid.rating
+    prove -grid.rating < mean * grid.rating - angles < grid.rating
+    prove (-reach - shift) * grid.rating <= angles <= (reach - shift) * grid.rating
+    prove -reach - shift <= mean <= reach - shift
+    prove angle_from(center, grid.phase) == shift + mean
+  }
+}
+
+proof fn shifting_angles(generators: [Generator], reach: Int, center: Phase, origin: Phase) {
+  require reach < turn / 4 and are_within(generators, reach, center)
+  require -reach <= angle_from(center, origin) <= reach
+  claim weighted_angles(generators, center)
+    == weighted_angles(generators, origin)
+      + angle_from(center, origin) * generators.sum(connected_rating)
+  claim -reach * generators.sum(connected_rating) <= weighted_angles(generators, center)
+  claim weighted_angles(generators, center) <= reach * generators.sum(connected_rating)
+
+  if generators.last() is some(machine) {
+    shifting_angles(generators[..generators.size - 1], reach, center, origin)
+    prove if machine.switch == :closed {
+      angle_from(center, machine.phase)
+        == angle_from(origin, machine.phase) + angle_from(center, origin)
+    }
+  }
 }
 
 // The torque that the other connected machines take from this one.

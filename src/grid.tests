@@ -28,6 +28,17 @@ test "the grid's speed and phase are weighted means, even across the wrap" {
   expect lead(grid.phase, degrees(5)).abs() < 4
 }
 
+test "every connected machine counts toward the phase, whichever is listed first" {
+  var generators = [
+    connected(10, 100, 5000, 340),
+    connected(20, 100, 5000, 25),
+    connected(30, 100, 5000, 0),
+  ]
+  generators.swap(0, each(0..3))
+  generators.swap(1, each(1..3))
+  expect lead(live(generators).phase, degrees(5)).abs() < 4
+}
+
 test "the largest station's sums fit" {
   var generators = List.filled(max_generators, connected(10_000, 100, 49_999, 180))
   generators[0].phase = 0

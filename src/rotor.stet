@@ -38,8 +38,15 @@ pub fn advanced(phase: Phase, speed: Speed) -> Phase {
 
 pub fn lead(phase: Phase, over: Phase) -> Angle {
   claim (Int(over) + result - Int(phase)) % turn == 0
+  claim result == angle_from(over, phase)
 
   i32.wrap(phase -% over)
+}
+
+// The same, without wrapping arithmetic.
+pub spec fn angle_from(start: Int, end: Int) -> Int {
+  apart = end - start
+  if apart >= half_turn { apart - turn } else if apart < -half_turn { apart + turn } else { apart }
 }
 
 // The sine of a quarter turn.

@@ -29,6 +29,19 @@ test may_join {
   0, 355    => false
 }
 
+// The grid's machines are at 350°, 14° and 356°, and their mean is 0°.
+fn may_join_three(angle: Int) -> Bool {
+  running = [350, 14, 356].map(own => Generator { ..machine(5000, own), switch: :closed })
+  mismatch(machine(5000, angle), grid.survey(running)) is none
+}
+
+test may_join_three {
+  9   => true
+  351 => true
+  11  => false
+  349 => false
+}
+
 fn may_start(hundredths: u16) -> Bool { mismatch(machine(hundredths, 123), none) is none }
 
 test may_start {
