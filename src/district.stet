@@ -14,6 +14,7 @@ const round_ticks = 4000
 
 pub type District {
   pub readonly name: Text,
+  pub readonly priority: Int,      // The lower the number, the more it matters.
   pub readonly lamps: List<Bool>,  // Whether each is switched on, even if it has no power.
   pub readonly watts: Size,
   pub chance: Percent = usual_chance,  // How likely a house is to choose light.
@@ -23,9 +24,9 @@ pub type District {
 }
   claim @watts == @lamps.count(is_on => is_on)
 
-pub fn District.new(name: Str, houses: Houses, take rng: random.Rng) -> District {
+pub fn District.new(name: Str, priority: Int, houses: Houses, take rng: random.Rng) -> District {
   lamps = List.filled_by(houses, _ => rng.below(100) < usual_chance)
-  District { name, watts: lamps.count(is_on => is_on), lamps, rng }
+  District { name, priority, watts: lamps.count(is_on => is_on), lamps, rng }
 }
 
 // Lets one tick pass.

@@ -52,6 +52,33 @@ test "a bad script exits with 1 before anything runs, and one that can't be read
   })
 }
 
+test "priority 10 goes dark before priority 2, however they're written" with scenarios {
+  with_tool(() => {
+    input = """
+      generator Geysir 20W
+      district Harbour 1 house priority 10
+      district Farms 1 house priority 9223372036854775807
+      district Hospital 1 house priority 2
+      district School 1 house priority 009
+      at 0s valve Geysir 100%
+      at 0s sync Geysir
+      at 20s open Geysir
+      at 20s end
+      """
+    expect run_command("- --log-only", input: input).stdout.lines()[3..].join("\n") == """
+      tick 6818   Hospital: connected
+      tick 8818   School: connected
+      tick 10818  Harbour: connected
+      tick 12818  Farms: connected
+      tick 20000  Geysir: switch open
+      tick 20000  TRIP Farms: no generator on the grid
+      tick 20000  TRIP Harbour: no generator on the grid
+      tick 20000  TRIP School: no generator on the grid
+      tick 20000  TRIP Hospital: no generator on the grid
+      """
+  })
+}
+
 test "the dials are drawn among the log's lines, as often as asked and at the end" with scenarios {
   with_tool(() => {
     lines = run_command("short --dials 5s").stdout.lines().map(line => "{line.first_bytes(13)}")

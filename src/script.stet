@@ -9,11 +9,19 @@ pub data DistrictPlan { name: Text, houses: Houses, priority: Int }
 
 pub data Cue { tick: Size, order: Order }
 
-pub data Script {
-  generators: List<Generator>,
-  districts: List<DistrictPlan>,  // The most important is first.
-  cues: List<Cue>,                // In order of time, and then as they were written.
-  end: Size,
+pub type Script {
+  pub readonly generators: List<Generator>,
+  pub readonly districts: List<DistrictPlan>,
+  pub readonly cues: List<Cue>,  // In order of time, and then as they were written.
+  pub readonly end: Size,
+}
+  claim is_ranked(@districts)
+
+// Priority 1 comes first, and 2 comes before 10.
+spec fn is_ranked(plans: [DistrictPlan]) -> Bool {
+  every j in 0..plans.size {
+    every i in 0..j { plans[i].priority < plans[j].priority }
+  }
 }
 
 pub data Mistake { line: Size?, message: Text }
@@ -22,9 +30,16 @@ pub data Mistake { line: Size?, message: Text }
 type Invalid { message: Text }
 
 pub fn Script.station(self, seed: Int) -> Station {
+  claim result.town.districts.size == @districts.size and every i, plan in @districts {
+    district = result.town.districts[i]
+    district.name == plan.name
+      and district.priority == plan.priority
+      and district.lamps.size == plan.houses
+  }
+
   // Each district draws its own numbers, so that changing one leaves the others' lamps alone.
   districts = @districts.map(plan => {
-    District.new(plan.name, plan.houses, random.stream(seed, plan.priority))
+    District.new(plan.name, plan.priority, plan.houses, random.stream(seed, plan.priority))
   })
 
   Station.new(@generators, districts)
@@ -79,6 +94,10 @@ type Cast {
   district_places: Map<Text, Size> = Map(),
   priorities: Set<Int> = Set(),
 }
+  claim every plan in @districts { @priorities.has(plan.priority) }
+  claim every j in 0..@districts.size {
+    every i in 0..j { @districts[i].priority != @districts[j].priority }
+  }
 
 fn Cast.declare(edit self, words: [Str]) {
   match words {
@@ -104,6 +123,13 @@ fn Cast.add_generator(edit self, name: Str, watts: Str) {
 }
 
 fn Cast.add_district(edit self, name: Str, count: Str, rank: Str) {
+  claim if succeeds {
+    @districts.last() is some(plan)
+      and @districts == old @districts + [plan]
+      and plan.name == name
+      and rank.parse_digits(10) == plan.priority
+  }
+
   @check_new_name(name)
   houses = number_in("", count, 1, max_houses)
     else fail misread(count, "a number of houses from 1 to {max_houses}")
@@ -129,6 +155,8 @@ fn Cast.check_new_name(self, name: Str) {
 }
 
 fn Cast.rank_districts(edit self) {
+  claim is_permutation(@districts, old @districts), is_ranked(@districts)
+
   @districts.sort_by(plan => plan.priority)
   for place, plan in @districts { @district_places[plan.name] = place }
 }

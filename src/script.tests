@@ -31,6 +31,26 @@ test "districts are sorted by priority, and orders by time" {
   }
 }
 
+type Priority = Int where it >= 1
+
+test "priorities are compared as numbers, and orders still reach the district that they name" (
+  priorities: Set<Priority>,
+) {
+  var text = "generator G 1W\nat 0s end"
+  for priority in priorities {
+    text.add("\ndistrict D{priority} 1 house priority {priority}\nat 0s lamps D{priority} 5%")
+  }
+
+  plan = parse(text)
+  districts = plan.station(1).town.districts
+  expect districts.map(district => (district.priority, copy district.name))
+    == priorities.keys().sorted().map(priority => (Int(priority), "D{priority}"))
+  expect plan.cues.size == priorities.size
+  for i, priority in priorities.keys() {
+    expect plan.cues[i].order is :lamps(place, 5) and districts[place].name == "D{priority}"
+  }
+}
+
 test "a script from Windows reads the same" {
   expect parse("\u{feff}" + sample.replace("\n", "\r\n")) == parse(sample)
 }

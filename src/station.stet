@@ -36,8 +36,9 @@ pub type Station {
   pub readonly town: Town,
 }
 
-// The most important district comes first.
 pub fn Station.new(take generators: List<Generator>, take districts: List<District>) -> Station {
+  proved require town.is_ranked(districts)
+
   Station { generators, town: Town.new(districts) }
 }
 

@@ -12,7 +12,7 @@ fn Station.entries_until(edit self, stop: Size) -> List<Entry> {
 fn cold_station() -> Station {
   Station.new(
     [Generator { name: "Geysir", rating: 50 }, Generator { name: "Hekla", rating: 40 }],
-    [fully_lit("Hospital", 10), fully_lit("Harbour", 20), fully_lit("Suburb", 10)],
+    [fully_lit("Hospital", 1, 10), fully_lit("Harbour", 2, 20), fully_lit("Suburb", 3, 10)],
   )
 }
 

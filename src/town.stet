@@ -27,8 +27,24 @@ pub type Town {
   pub readonly served: Size = 0,
   settled_for: Size = 0,
 } where served <= districts.size
+  claim is_ranked(@districts)
 
-pub fn Town.new(take districts: List<District>) -> Town { Town { districts } }
+  // No district is dark while a less important one is connected.
+  claim every lit in 0..@served {
+    every dark in @served..@districts.size { @districts[lit].priority < @districts[dark].priority }
+  }
+
+pub spec fn is_ranked(districts: [District]) -> Bool {
+  every j in 0..districts.size {
+    every i in 0..j { districts[i].priority < districts[j].priority }
+  }
+}
+
+pub fn Town.new(take districts: List<District>) -> Town {
+  proved require is_ranked(districts)
+
+  Town { districts }
+}
 
 pub fn Town.set_chance(edit self, district: Size, chance: Percent) {
   claim is_same_order(old @districts, @districts)
@@ -135,5 +151,7 @@ pub fn Town.step(edit self, reading: Grid?) {
 }
 
 spec fn is_same_order(before: [District], after: [District]) -> Bool {
-  before.size == after.size and every i in 0..before.size { before[i].name == after[i].name }
+  before.size == after.size and every i in 0..before.size {
+    before[i].name == after[i].name and before[i].priority == after[i].priority
+  }
 }

@@ -5,7 +5,7 @@ fn reading(rating: Int, supply: Size, hundredths: u16) -> Grid? {
 }
 
 fn town(served: Size) -> Town {
-  districts = [fully_lit("Hospital", 10), fully_lit("Harbour", 20), fully_lit("Suburb", 5)]
+  districts = [fully_lit("Hospital", 1, 10), fully_lit("Harbour", 2, 20), fully_lit("Suburb", 3, 5)]
   Town { districts, served }
 }
 
