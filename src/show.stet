@@ -1,6 +1,7 @@
 // Plays a script from start to end, as a series of log entries and moments to draw the dials.
+import ./grid { survey }
 import ./script { Cue, Script }
-import ./station { Entry, Station }
+import ./station { Entry, Station, has_same_switches, is_logged, is_settled }
 
 pub type Interval = Size where it >= 1
 
@@ -30,8 +31,18 @@ pub fn Show.next(edit self) -> Beat? {
   claim never allocates
   claim never frees
 
+  // No switch moves without an entry, and no frame is drawn while a relay has yet to act.
+  claim match result {
+    some(:entry(entry)) => is_logged(old @station, @station, entry)
+    some(:frame) => has_same_switches(old @station, @station)
+      and is_settled(@station, survey(@station.generators))
+    none => identical(self, old self)
+  }
+
   frame = try @next_frame
   loop {
+    invariant has_same_switches(old @station, @station)
+
     var stop = frame
     if @cues.get(@next_cue) is some(cue) {
       if cue.tick == @station.tick {

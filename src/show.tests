@@ -57,3 +57,38 @@ test "the log doesn't depend on how often the dials are drawn" (seed: u8, frame_
 test "another seed gives another evening" {
   expect play(evening, 1, 5000).0 != play(evening, 2, 5000).0
 }
+
+// Hekla is driven as a motor, the town runs short, and in the end Geysir stalls.
+const failing = """
+  generator Geysir 30W
+  generator Hekla 20W
+  district Hospital 10 houses priority 1
+  at 0s valve Geysir 100%
+  at 0s sync Geysir
+  at 0s valve Hekla 100%
+  at 0s sync Hekla
+  at 8s valve Hekla 0%
+  at 11s valve Geysir 0%
+  at 25s end
+  """
+
+test "no entry is lost or repeated when a frame falls on its tick, or beside it" {
+  entries = play(failing, 1, 99_000).0
+  expect entries.map(entry => entry.event) is [
+    _,
+    _,
+    _,
+    _,
+    :closed(0, none),
+    :closed(1, some(_)),
+    :district_connected(0),
+    :valve_set(1, 0),
+    :generator_tripped(1, :motored),
+    :valve_set(0, 0),
+    :district_tripped(0, :slowed(_, _, _)),
+    :generator_tripped(0, :stalled(_)),
+  ]
+
+  tick = entries[each(4..12)].tick + each(-1..=1)
+  expect play(failing, 1, tick).0 == entries
+}

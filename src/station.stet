@@ -3,7 +3,7 @@
 // Each call moves at most one switch, and returns the entry for the log. So there's no buffer of
 // events to allocate or to overflow, and no switch can move without being reported.
 import ./district { District }
-import ./generator { Fault, Generator, Percent, is_true_fault, must_trip }
+import ./generator { Fault, Generator, Percent, Switch, is_true_fault, must_trip }
 import ./grid { Grid, survey }
 import ./sync { Difference, Mismatch, may_close }
 import ./town { Shortage, Town, is_short, is_true }
@@ -43,8 +43,8 @@ pub fn Station.new(take generators: List<Generator>, take districts: List<Distri
 }
 
 pub fn Station.obey(edit self, order: Order) -> Entry {
-  claim result.tick == @tick, @tick == old @tick, @town.served == old @town.served
-  claim is_reported(old self, self, result.event)
+  claim @tick == old @tick, @town.served == old @town.served
+  claim is_logged(old self, self, result)
   claim closes_only_in_step(old @generators, @generators)
   claim have_same_motion(old @generators, @generators)
   claim if order is :close(index) and may_close((old @generators)[index], survey(old @generators)) {
@@ -88,7 +88,7 @@ pub fn Station.run_until(edit self, stop: Size) -> Entry? {
   claim never allocates
   claim never frees
   claim if result is some(entry) {
-    entry.tick == @tick and @tick < stop and is_reported(old self, self, entry.event)
+    old @tick <= @tick < stop and is_logged(old self, self, entry)
   } else {
     @tick == stop and has_same_switches(old self, self)
   }
@@ -97,7 +97,7 @@ pub fn Station.run_until(edit self, stop: Size) -> Entry? {
   claim if result is some(entry) { last Station.work_relays returned some(entry.event) }
 
   while @tick < stop {
-    invariant @tick <= stop and has_same_switches(old self, self)
+    invariant old @tick <= @tick <= stop and has_same_switches(old self, self)
 
     reading = survey(@generators)
     if @work_relays(reading) is some(event) { return Entry { tick: @tick, event } }
@@ -111,9 +111,9 @@ pub fn Station.run_until(edit self, stop: Size) -> Entry? {
 pub fn Station.settle(edit self) -> Entry? {
   claim @tick == old @tick
   claim if result is some(entry) {
-    entry.tick == @tick and is_reported(old self, self, entry.event)
+    is_logged(old self, self, entry)
   } else {
-    has_same_switches(old self, self)
+    identical(self, old self) and is_settled(self, survey(@generators))
   }
 
   claim if result is some(entry) { last Station.work_relays returned some(entry.event) }
@@ -128,7 +128,10 @@ fn Station.work_relays(edit self, reading: Grid?) -> Event? {
   claim @tick == old @tick
   claim closes_only_in_step(old @generators, @generators)
   claim have_same_motion(old @generators, @generators)
-  claim if result is some(event) { is_reported(old self, self, event) }
+  claim if result is some(event) {
+    is_reported(old self, self, event) and has_true_cause(self, event)
+  }
+
   claim if result is some(:district_tripped(_, cause)) {
     is_true(cause, (old @town).demand(), reading)
   }
@@ -169,7 +172,7 @@ fn Station.step(edit self, reading: Grid?) {
 }
 
 // Whether no district or generator has to trip, and no waiting generator may join.
-spec fn is_settled(station: Station, reading: Grid?) -> Bool {
+pub spec fn is_settled(station: Station, reading: Grid?) -> Bool {
   (station.town.served == 0 or not is_short(station.town.demand(), reading))
     and every machine in station.generators {
       not must_trip(machine) and not (machine.switch == :waiting and may_close(machine, reading))
@@ -191,12 +194,49 @@ spec fn have_same_motion(before: [Generator], after: [Generator]) -> Bool {
   }
 }
 
-spec fn has_same_switches(before: Station, after: Station) -> Bool {
+pub spec fn has_same_switches(before: Station, after: Station) -> Bool {
   before.town.served == after.town.served
     and before.generators.size == after.generators.size
     and every i in 0..before.generators.size {
       before.generators[i].switch == after.generators[i].switch
     }
+}
+
+// Whether an entry has the station's tick, and tells the whole truth about its switches.
+pub spec fn is_logged(before: Station, after: Station, entry: Entry) -> Bool {
+  entry.tick == after.tick
+    and is_reported(before, after, entry.event)
+    and has_true_cause(after, entry.event)
+}
+
+// An event only moves a switch, so its cause can still be read from the station just after it.
+spec fn has_true_cause(station: Station, event: Event) -> Bool {
+  match event {
+    :generator_tripped(index, cause) =>
+      index < station.generators.size and is_true_fault(cause, station.generators[index])
+    :district_tripped(index, cause) => index < station.town.districts.size
+      and is_true(
+        cause,
+        station.town.districts[..index + 1].sum(district => district.watts),
+        survey(station.generators),
+      )
+    :closed(index, difference) => index < station.generators.size
+      and (was_in_step(station.generators, index, :open, difference)
+        or was_in_step(station.generators, index, :waiting, difference))
+    else => true
+  }
+}
+
+// Whether a machine matched the grid, by this difference, while its switch was still as it was.
+spec fn was_in_step(
+  generators: [Generator],
+  index: Size,
+  was: Switch,
+  difference: Difference?,
+) -> Bool {
+  machine = Generator { ..generators[index], switch: was }
+  reading = survey(generators.with_item_at(index, machine))
+  may_close(machine, reading) and difference == reading.map(live => Difference.of(machine, live))
 }
 
 // Whether an event accounts for every connection that was made or broken.
