@@ -16,6 +16,13 @@ pub type Script {
   pub readonly end: Size,
 }
   claim is_ranked(@districts)
+  claim is_timely(@cues, @end)
+
+pub spec fn is_timely(cues: [Cue], end: Int) -> Bool {
+  every j in 0..cues.size {
+    cues[j].tick <= end and every i in 0..j { cues[i].tick <= cues[j].tick }
+  }
+}
 
 // Priority 1 comes first, and 2 comes before 10.
 spec fn is_ranked(plans: [DistrictPlan]) -> Bool {
@@ -55,6 +62,8 @@ pub fn parse(text: Str) -> Script {
   end = find_end(text)
   var cues = List<Cue>()
   each_statement(text, words => {
+    invariant every cue in cues { cue.tick <= end }
+
     if words[0] != "at" or words is [_, _, "end"] { return }
     ["at", time, _, ..] = words else fail expected("at TIME ORDER")
     tick = parse_time(time)

@@ -1,7 +1,7 @@
 // Plays a script from start to end, as a series of log entries and moments to draw the dials.
 import ./grid { survey }
-import ./script { Cue, Script }
-import ./station { Entry, Station, has_same_switches, is_logged, is_settled }
+import ./script { Cue, Script, is_timely }
+import ./station { Entry, Station, has_same_switches, is_logged, is_obeyed, is_settled }
 
 pub type Interval = Size where it >= 1
 
@@ -16,8 +16,22 @@ pub type Show {
   frame_ticks: Interval,
   next_frame: Size?,  // It's none once the show is over.
 }
+  claim is_timely(@cues, @end), @next_cue <= @cues.size
+  claim if @next_frame is some(frame) { @station.tick <= frame <= @end }
+
+  // The clock never passes an order.
+  claim every i in @next_cue..@cues.size { @station.tick <= @cues[i].tick }
+
+  // The show is only over once the last tick's orders and relays have all acted.
+  claim if @next_frame is none {
+    @station.tick == @end
+      and @next_cue == @cues.size
+      and is_settled(@station, survey(@station.generators))
+  }
 
 pub fn Show.new(plan: Script, seed: Int, frame_ticks: Interval) -> Show {
+  claim result.cues == plan.cues, result.next_cue == 0, result.end == plan.end
+
   Show {
     station: plan.station(seed),
     cues: plan.cues,
@@ -36,12 +50,29 @@ pub fn Show.next(edit self) -> Beat? {
     some(:entry(entry)) => is_logged(old @station, @station, entry)
     some(:frame) => has_same_switches(old @station, @station)
       and is_settled(@station, survey(@station.generators))
-    none => identical(self, old self)
+    none => identical(self, old self) and @next_frame is none
   }
+
+  // Each order is obeyed once, in its turn and at its tick, and before that tick's relays.
+  claim @cues == old @cues, @end == old @end
+  claim if @next_cue == old @next_cue {
+    @cues.get(@next_cue) is none or @station.tick < @cues[@next_cue].tick
+  } else {
+    cue = @cues[old @next_cue]
+    @next_cue == old @next_cue + 1
+      and result is some(:entry(entry))
+      and entry.tick == cue.tick
+      and is_obeyed(@station, cue.order, entry.event)
+  }
+
+  // Only the last frame ends the show.
+  claim if old @next_frame is not none and @next_frame is none { result is some(:frame) }
 
   frame = try @next_frame
   loop {
     invariant has_same_switches(old @station, @station)
+    invariant @station.tick <= frame and @next_cue == old @next_cue
+    invariant every i in @next_cue..@cues.size { @station.tick <= @cues[i].tick }
 
     var stop = frame
     if @cues.get(@next_cue) is some(cue) {

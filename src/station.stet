@@ -44,9 +44,13 @@ pub fn Station.new(take generators: List<Generator>, take districts: List<Distri
 
 pub fn Station.obey(edit self, order: Order) -> Entry {
   claim @tick == old @tick, @town.served == old @town.served
-  claim is_logged(old self, self, result)
+  claim is_logged(old self, self, result), is_obeyed(self, order, result.event)
   claim closes_only_in_step(old @generators, @generators)
   claim have_same_motion(old @generators, @generators)
+  claim every i, machine in @generators {
+    machine.valve == (old @generators)[i].valve or (order is :valve(index, _) and index == i)
+  }
+
   claim if order is :close(index) and may_close((old @generators)[index], survey(old @generators)) {
     @generators[index].switch == :closed
   }
@@ -128,6 +132,7 @@ fn Station.work_relays(edit self, reading: Grid?) -> Event? {
   claim @tick == old @tick
   claim closes_only_in_step(old @generators, @generators)
   claim have_same_motion(old @generators, @generators)
+  claim every i, machine in @generators { machine.valve == (old @generators)[i].valve }
   claim if result is some(event) {
     is_reported(old self, self, event) and has_true_cause(self, event)
   }
@@ -139,6 +144,9 @@ fn Station.work_relays(edit self, reading: Grid?) -> Event? {
   claim if result is some(:generator_tripped(index, cause)) {
     is_true_fault(cause, (old @generators)[index])
   }
+
+  // A switch never closes by itself unless the script has asked for that.
+  claim if result is some(:closed(index, _)) { (old @generators)[index].switch == :waiting }
 
   claim if result is none { identical(self, old self) and is_settled(self, reading) }
 
@@ -169,6 +177,32 @@ fn Station.step(edit self, reading: Grid?) {
   grid.spin_all(edit @generators, reading, @town.demand())
   @town.step(reading)
   @tick += 1
+}
+
+// Whether an order has had its effect, and the event says so.
+pub spec fn is_obeyed(station: Station, order: Order, event: Event) -> Bool {
+  generators = station.generators
+  match order {
+    :valve(index, opening) =>
+      event == :valve_set(index, opening) and generators.get(index)?.valve == opening
+    :close(index) => match event {
+      :closed(which, _) | :already_closed(which) =>
+        which == index and generators.get(index)?.switch == :closed
+      :refused(which, _) => which == index
+        and generators.get(index) is some(machine)
+        and machine.switch != :closed
+        and not may_close(machine, survey(generators))
+      else => false
+    }
+    :sync(index) => match generators.get(index)?.switch {
+      some(:closed) => event == :already_closed(index)
+      some(:waiting) => event == :waiting(index)
+      else => false
+    }
+    :open(index) => event == :opened(index) and generators.get(index)?.switch == :open
+    :lamps(index, chance) =>
+      event == :lamps_set(index, chance) and station.town.districts.get(index)?.chance == chance
+  }
 }
 
 // Whether no district or generator has to trip, and no waiting generator may join.
@@ -239,7 +273,7 @@ spec fn was_in_step(
   may_close(machine, reading) and difference == reading.map(live => Difference.of(machine, live))
 }
 
-// Whether an event accounts for every connection that was made or broken.
+// Whether an event accounts for every switch that moved.
 spec fn is_reported(before: Station, after: Station, event: Event) -> Bool {
   (had, has) = (before.town.served, after.town.served)
   is_town_reported = match event {
@@ -251,13 +285,13 @@ spec fn is_reported(before: Station, after: Station, event: Event) -> Bool {
   is_town_reported
     and before.generators.size == after.generators.size
     and every i in 0..before.generators.size {
-      was_on = before.generators[i].switch == :closed
-      is_on = after.generators[i].switch == :closed
+      (was, now) = (before.generators[i].switch, after.generators[i].switch)
       match event {
-        :closed(index, _) if index == i => is_on and not was_on
-        :generator_tripped(index, _) if index == i => was_on and not is_on
-        :opened(index) if index == i => not is_on
-        else => is_on == was_on
+        :closed(index, _) if index == i => was != :closed and now == :closed
+        :waiting(index) if index == i => was != :closed and now == :waiting
+        :generator_tripped(index, _) if index == i => was == :closed and now == :open
+        :opened(index) if index == i => now == :open
+        else => now == was
       }
     }
 }

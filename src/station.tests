@@ -81,6 +81,12 @@ test "opening a waiting switch calls off the wait" {
   expect station.entries_until(20_000) == []
 }
 
+test "a refused close doesn't call off the wait" {
+  var station = cold_station()
+  for order in [Order.valve(0, 100), :sync(0), :close(0)] { _ = station.obey(order) }
+  expect station.run_until(20_000)?.event == :closed(0, none)
+}
+
 test "a lone generator with its valve shut drops the town, and later stalls" {
   var station = lit_station()
   _ = station.obey(:valve(0, 0))
