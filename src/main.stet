@@ -28,6 +28,20 @@ fn read_script(file: cli.FileOrDash) -> Script {
 }
 
 fn print_show(take show: Show, has_dials: Bool) {
+  // The show is played to its end, and each entry is printed once, before the show goes on.
+  claim last Show.next returned none
+  claim before wording.log_line(entry, _) { last Show.next returned some(:entry(entry)) }
+  claim before Console.print(text) {
+    last Show.next returned some(:frame) or (last wording.log_line returned line and line == text)
+  }
+
+  claim before Show.next(_) {
+    entries = Show.next.calls.count(call => call.result is some(some(:entry(_))))
+    frames = Show.next.calls.count(call => call.result is some(some(:frame)))
+    wording.log_line.calls.size == entries
+      and Console.print.calls.size == entries + if has_dials { frames } else { 0 }
+  }
+
   while show.next() is some(beat) {
     match beat {
       :entry(entry) => Console.print(wording.log_line(entry, show.station))

@@ -1,6 +1,6 @@
 // These tests run the real main on a simulated machine.
 import extra/tui
-import server/scenarios { CommandResult, HostProcess, run_command, start_command }
+import server/scenarios { CommandResult, HostProcess, run_command, start_command, write_file }
 
 const short_script = """
   generator Geysir 20W
@@ -105,6 +105,28 @@ test "watching takes the script's own time, and leaves the log and the last pane
 
     printed = run_command("short --dials 1h").stdout.trim_end().replace("\n\n──", "\n──")
     expect screen_lines(process, 80, 24).join("\n") == printed
+  })
+}
+
+// Hekla is driven as a motor from tick 8000, once enough of the steam has left its pipe.
+const motoring = """
+  generator Geysir 30W
+  generator Hekla 20W
+  at 0s valve Geysir 100%
+  at 0s sync Geysir
+  at 0s valve Hekla 100%
+  at 0s sync Hekla
+  at 7.88s valve Hekla 0%
+  """
+
+test "a generator's trip is printed once, even on a frame's tick or the very last" with scenarios {
+  with_tool(() => {
+    write_file("motoring", "{motoring}\nat {each("10s", "11s")} end")
+    options = each("--log-only", "--dials 1s", "--dials 7s", "--watch")
+    process = start_command("motoring {options}", has_terminal: true)
+    expect process.wait_for_exit(1m) == 0
+    expect screen_lines(process, 80, 200).filter(line => line.contains("TRIP"))
+      == ["tick 10000  TRIP Hekla: out of steam, and driven as a motor by the others"]
   })
 }
 

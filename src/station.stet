@@ -6,7 +6,7 @@ import ./district { District }
 import ./generator { Fault, Generator, Percent, Switch, is_true_fault, must_trip }
 import ./grid { Grid, survey }
 import ./sync { Difference, Mismatch, may_close }
-import ./town { Shortage, Town, is_short, is_true }
+import ./town { Shortage, Town, is_due, is_short, is_true }
 
 // Generators and districts are named by their positions in the station.
 pub type Order =
@@ -145,6 +145,8 @@ fn Station.work_relays(edit self, reading: Grid?) -> Event? {
     is_true_fault(cause, (old @generators)[index])
   }
 
+  claim if result is some(:district_connected(_)) { is_due(old @town, reading) }
+
   // A switch never closes by itself unless the script has asked for that.
   claim if result is some(:closed(index, _)) { (old @generators)[index].switch == :waiting }
 
@@ -205,9 +207,10 @@ pub spec fn is_obeyed(station: Station, order: Order, event: Event) -> Bool {
   }
 }
 
-// Whether no district or generator has to trip, and no waiting generator may join.
+// Whether no district or generator has to trip, and none is due to be connected.
 pub spec fn is_settled(station: Station, reading: Grid?) -> Bool {
   (station.town.served == 0 or not is_short(station.town.demand(), reading))
+    and not is_due(station.town, reading)
     and every machine in station.generators {
       not must_trip(machine) and not (machine.switch == :waiting and may_close(machine, reading))
     }

@@ -2,11 +2,11 @@
 import ./district { District }
 import ./generator { Percent }
 import ./grid { Grid }
-import ./rotor { Speed, centihertz }
+import ./rotor { Speed, at_least_centihertz }
 
 const overload_percent = 150
-const trip_speed = centihertz(4850)
-const reconnect_speed = centihertz(4900)
+const trip_speed = at_least_centihertz(4850)
+const reconnect_speed = at_least_centihertz(4900)
 
 // How long the grid has to be able to carry a district before it's connected.
 const settle_ticks = 2000
@@ -80,6 +80,7 @@ pub fn Town.trip(edit self, reading: Grid?) -> Shortage? {
   claim @served == old @served - if result is none { 0 } else { 1 }
   claim identical(@districts, old @districts)
   claim (result is not none) == (old @served > 0 and is_short((old self).demand(), reading))
+  claim @settled_for == if result is none { old @settled_for } else { 0 }
   claim if result is some(cause) { is_true(cause, (old self).demand(), reading) }
 
   // Nobody is left in the dark while there's enough for them.
@@ -92,8 +93,8 @@ pub fn Town.trip(edit self, reading: Grid?) -> Shortage? {
   cause
 }
 
-// Whether a speed is below 48.5 Hz, once that's rounded down to a whole count.
-spec fn is_slow(speed: Int) -> Bool { (speed + 1) * 1000 * 10 <= 485 * 4_294_967_296 }
+// Whether a speed is below 48.5 Hz.
+spec fn is_slow(speed: Int) -> Bool { speed * 1000 * 10 < 485 * 4_294_967_296 }
 
 pub spec fn is_short(demand: Int, reading: Grid?) -> Bool {
   live = reading else return true
@@ -117,6 +118,7 @@ pub spec fn is_true(cause: Shortage, load: Int, reading: Grid?) -> Bool {
 // Returns what keeps the most important dark district from being connected.
 pub fn Town.hold(self, reading: Grid?) -> Hold? {
   require @served < @districts.size
+  claim (result is none) == has_room(self, reading)
 
   live = reading else return :dead_grid
   demand = @demand_of(@served + 1)
@@ -133,6 +135,9 @@ pub fn Town.reconnect(edit self, reading: Grid?) -> Bool {
   claim @served == old @served + Int(result)
   claim identical(@districts, old @districts)
 
+  claim result == is_due(old self, reading)
+  claim @settled_for == if result { 0 } else { old @settled_for }
+
   // Lighting a district never puts the others at risk.
   claim if result { reading is some(live) and @demand() <= live.supply }
 
@@ -145,9 +150,23 @@ pub fn Town.reconnect(edit self, reading: Grid?) -> Bool {
 // Lets one tick pass.
 pub fn Town.step(edit self, reading: Grid?) {
   claim @served == old @served, is_same_order(old @districts, @districts)
+  claim @settled_for == if has_room(old self, reading) { old @settled_for + 1 } else { 0 }
 
   @settled_for = if @can_grow(reading) { @settled_for + 1 } else { 0 }
   for edit district in @districts { district.step() }
+}
+
+// Whether a district is dark, and a grid at 49 Hz or more could carry it along with the lit ones.
+spec fn has_room(town: Town, reading: Grid?) -> Bool {
+  live = reading else return false
+  town.served < town.districts.size
+    and town.districts[..town.served + 1].sum(district => district.watts) <= live.supply
+    and live.speed * 1000 >= 49 * 4_294_967_296
+}
+
+// Whether there has been room for the next district for 2 s in a row, and still is.
+pub spec fn is_due(town: Town, reading: Grid?) -> Bool {
+  town.settled_for >= 2000 and has_room(town, reading)
 }
 
 spec fn is_same_order(before: [District], after: [District]) -> Bool {

@@ -1,4 +1,5 @@
 import ./district { fully_lit }
+import ./rotor { centihertz }
 
 fn reading(rating: Int, supply: Size, hundredths: u16) -> Grid? {
   Grid { rating, supply, speed: centihertz(hundredths), phase: 0 }
@@ -53,4 +54,13 @@ test "districts come back two seconds apart, as far as the supply goes" {
 
 test "a tick without enough supply starts the wait again" {
   expect reconnection_ticks(tick => reading(40, if tick == 1500 { 9 } else { 10 }, 5000)) == [3501]
+}
+
+// 48.5 Hz is 208,305,913.86 counts in a tick, and 49 Hz is 210,453,397.50.
+test "the limits on speed are exact" {
+  grid = Grid { rating: 40, supply: 30, speed: 0, phase: 0 }
+  expect shortage(31, Grid { ..grid, speed: 208_305_913 }) == :slowed(31, 30, 208_305_913)
+  expect shortage(31, Grid { ..grid, speed: 208_305_914 }) is none
+  expect town(1).hold(Grid { ..grid, speed: 210_453_397 }) == :too_slow(210_453_397)
+  expect town(1).hold(Grid { ..grid, speed: 210_453_398 }) is none
 }
