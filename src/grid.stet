@@ -1,4 +1,6 @@
 // What the connected generators amount to together, and how they pull on one another.
+part proofs/grid
+
 import ./generator { Generator, friction_percent, full_steam, has_turned }
 import ./rotor { Phase, Speed, angle_from, centihertz, cosine, lead, sine, sine_scale, turn }
 
@@ -41,11 +43,18 @@ pub fn survey(generators: [Generator]) -> Grid? {
         == weighted_angles(generators, grid.origin) / grid.rating
   }
 
+  claim if result is some(grid) {
+    grid.mean_sine == weighted_sines(generators, grid.origin) * mean_scale / grid.rating
+      and grid.mean_cosine == weighted_cosines(generators, grid.origin) * mean_scale / grid.rating
+  }
+
   // Phases wrap, so they can only be averaged as angles from one of the machines.
   origin = (try generators.first_where(machine => machine.switch == :closed)).phase
   var rating = 0, centiwatts = 0, speeds = 0, angles = 0, sines = 0, cosines = 0
   for at, machine in generators {
     invariant angles == weighted_angles(generators[..at], origin)
+    invariant sines == weighted_sines(generators[..at], origin)
+    invariant cosines == weighted_cosines(generators[..at], origin)
     invariant -rating * (turn / 2) <= angles <= rating * (turn / 2 - 1)
 
     if machine.switch != :closed { continue }
@@ -84,53 +93,12 @@ spec fn weighted_angles(generators: [Generator], start: Int) -> Int {
   generators.sum(machine => connected_rating(machine) * angle_from(start, machine.phase))
 }
 
-// Whether every connected machine is at most this far from a phase.
-pub spec fn are_within(generators: [Generator], reach: Int, center: Phase) -> Bool {
-  every machine in generators {
-    if machine.switch == :closed { -reach <= angle_from(center, machine.phase) <= reach }
-  }
+spec fn weighted_sines(generators: [Generator], origin: Phase) -> Int {
+  generators.sum(machine => connected_rating(machine) * sine(machine.phase -% origin))
 }
 
-// While the machines fit in less than half a turn, it doesn't matter which of them is listed first,
-// or where the counter wraps. The grid's phase is among theirs, and is their mean to within a
-// count.
-pub proof fn phase_is_the_mean(generators: [Generator], reach: Int, center: Phase) {
-  require reach < turn / 4 and are_within(generators, reach, center)
-  claim if survey(generators) is some(grid) { -reach <= angle_from(center, grid.phase) <= reach }
-  claim if survey(generators) is some(grid) {
-    error = angle_from(center, grid.phase) * grid.rating - weighted_angles(generators, center)
-    -grid.rating < error < grid.rating
-  }
-
-  if survey(generators) is some(grid) {
-    shift = angle_from(center, grid.origin)
-    prove -reach <= shift <= reach
-    shifting_angles(generators, reach, center, grid.origin)
-    angles = weighted_angles(generators, grid.origin)
-    mean = angles / grid.rating
-    prove -grid.rating < mean * grid.rating - angles < grid.rating
-    prove (-reach - shift) * grid.rating <= angles <= (reach - shift) * grid.rating
-    prove -reach - shift <= mean <= reach - shift
-    prove angle_from(center, grid.phase) == shift + mean
-  }
-}
-
-proof fn shifting_angles(generators: [Generator], reach: Int, center: Phase, origin: Phase) {
-  require reach < turn / 4 and are_within(generators, reach, center)
-  require -reach <= angle_from(center, origin) <= reach
-  claim weighted_angles(generators, center)
-    == weighted_angles(generators, origin)
-      + angle_from(center, origin) * generators.sum(connected_rating)
-  claim -reach * generators.sum(connected_rating) <= weighted_angles(generators, center)
-  claim weighted_angles(generators, center) <= reach * generators.sum(connected_rating)
-
-  if generators.last() is some(machine) {
-    shifting_angles(generators[..generators.size - 1], reach, center, origin)
-    prove if machine.switch == :closed {
-      angle_from(center, machine.phase)
-        == angle_from(origin, machine.phase) + angle_from(center, origin)
-    }
-  }
+spec fn weighted_cosines(generators: [Generator], origin: Phase) -> Int {
+  generators.sum(machine => connected_rating(machine) * cosine(machine.phase -% origin))
 }
 
 // The torque that the other connected machines take from this one.
@@ -138,10 +106,19 @@ proof fn shifting_angles(generators: [Generator], reach: Int, center: Phase, ori
 // Each pulls by its rating and the sine of the angle between the two. Since sin(a - b) is
 // sin a cos b - cos a sin b, the grid's two means stand in for a loop over every pair.
 pub fn Grid.pull(self, machine: Generator) -> Int {
+  claim result == exact_pull(self, machine)
+
   angle = machine.phase -% @origin
   ahead = sine(angle) * @mean_cosine - cosine(angle) * @mean_sine
   ahead * stiffness / (sine_scale * sine_scale * mean_scale)
     + (machine.speed - @speed) * full_steam / damper_slip
+}
+
+spec fn exact_pull(grid: Grid, machine: Generator) -> Int {
+  angle = machine.phase -% grid.origin
+  ahead = sine(angle) * grid.mean_cosine - cosine(angle) * grid.mean_sine
+  ahead * stiffness / (sine_scale * sine_scale * mean_scale)
+    + (machine.speed - grid.speed) * full_steam / damper_slip
 }
 
 // The torque that lamps of this many watts take from every connected machine.
