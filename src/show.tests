@@ -1,3 +1,7 @@
+import random
+import ./district { District }
+import ./generator { Generator }
+import ./model { Command, Model, Pick, plain_log }
 import ./script
 
 const evening = """
@@ -91,4 +95,112 @@ test "no entry is lost or repeated when a frame falls on its tick, or beside it"
 
   tick = entries[each(4..12)].tick + each(-1..=1)
   expect play(failing, 1, tick).0 == entries
+}
+
+type HalfSeconds = Int where 0 <= it <= 30
+type Setting = Int where 0 <= it <= 5
+type Move = valve(Pick, Setting) | close(Pick) | sync(Pick) | open(Pick) | lamps(Pick, Setting)
+type Moves = List<(HalfSeconds, Move)> where it.size <= 16
+
+// Few settings and few times, so that orders often meet each other, a frame or a relay.
+fn timed_commands(moves: Moves) -> List<(Int, Command)> {
+  percents = [0, 100, 13, 9, 10, 50]
+  var commands = moves.map(
+    ((halves, move)) => (
+      11_000 + halves * 500,
+      match move {
+        :valve(index, setting) => Command.valve(index, percents[setting])
+        :lamps(index, setting) => Command.lamps(index, percents[setting])
+        :close(index) => Command.close(index)
+        :sync(index) => Command.sync(index)
+        :open(index) => Command.open(index)
+      },
+    )
+  )
+
+  // These come first in time, but last in the script.
+  for index in 0..3 {
+    commands.append([(0, :valve(index, 100)), (0, :sync(index))])
+  }
+
+  commands
+}
+
+fn order_text(command: Command) -> Text {
+  match command {
+    :valve(index, opening) => "valve G{index} {opening}%"
+    :lamps(index, chance) => "lamps D{index} {chance}%"
+    :close(index) => "close G{index}"
+    :sync(index) => "sync G{index}"
+    :open(index) => "open G{index}"
+  }
+}
+
+fn summary(entry: Entry, station: Station) -> Text {
+  districts = station.town.districts
+  what = match entry.event {
+    :valve_set(index, opening) => "G{index} valve {opening}"
+    :lamps_set(index, chance) => "{districts[index].name} lamps {chance}"
+    :waiting(index) => "G{index} waiting"
+    :closed(index, _) => "G{index} closed"
+    :already_closed(index) => "G{index} already"
+    :refused(index, _) => "G{index} refused"
+    :opened(index) => "G{index} opened"
+    :generator_tripped(index, :stalled(_)) => "G{index} stalled"
+    :generator_tripped(index, :motored) => "G{index} motored"
+    :district_tripped(index, :dead_grid) => "{districts[index].name} dead"
+    :district_tripped(index, :overload(_, _)) => "{districts[index].name} overload"
+    :district_tripped(index, :slowed(_, _, _)) => "{districts[index].name} slowed"
+    :district_connected(index) => "{districts[index].name} connected"
+  }
+
+  "{entry.tick} {what}"
+}
+
+// Plays the moves as a script, expects the plain station's log, and returns it.
+fn checked_log(moves: Moves, seed: Int, frame_ticks: Interval) -> List<Text> {
+  var model = Model { generators: [], districts: [] }, text = "at 30s end"
+  for index, (rating, houses, priority) in [(50, 30, 10), (30, 20, 2), (15, 25, 9)] {
+    text.add(
+      "\ngenerator G{index} {rating}W\ndistrict D{index} {houses} houses priority {priority}"
+    )
+    model.generators.push(Generator { name: "G{index}", rating })
+    model.districts.push(District.new("D{index}", priority, houses, random.stream(seed, priority)))
+  }
+
+  commands = timed_commands(moves)
+  for (tick, command) in commands {
+    text.add("\nat {tick / 1000}.{tick % 1000 / 100}s {order_text(command)}")
+  }
+
+  station = script.parse(text).station(seed)
+  log = play(text, seed, frame_ticks).0.map(entry => summary(entry, station))
+  expect log == plain_log(model, commands, 30_000)
+  log
+}
+
+test "any script gives the plain station's log, however often the dials are drawn" (
+  moves: Moves,
+  seed: u8,
+  frame_ticks: Interval,
+) {
+  set_time_limit(120s)
+  _ = checked_log(moves, seed, frame_ticks)
+}
+
+fn trips(moves: Moves) -> Text {
+  causes = ["stalled", "motored", "dead", "overload", "slowed"]
+  log = checked_log(moves, 1, each(1, 500, 99_000))
+  log
+    .filter(line => causes.any(cause => line.ends_with(cause)))
+    .map(line => "{line.cut(' ').1 else ""}")
+    .join(", ")
+}
+
+// Generated scripts needn't reach every kind of trip, so these do.
+test trips {
+  [(0, :valve(2, 0))]                                       => "G2 motored"
+  [(0, :open(0)), (0, :open(1))]                            => "D0 overload, D2 overload, D1 slowed"
+  [(0, :open(0)), (0, :open(1)), (0, :open(2))]             => "D0 dead, D2 dead, D1 dead"
+  [(0, :valve(0, 0)), (0, :valve(1, 0)), (0, :valve(2, 0))] => "D0 slowed, D2 slowed, D1 slowed, G0 stalled, G1 stalled, G2 stalled"
 }

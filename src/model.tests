@@ -1,0 +1,150 @@
+// A slow, plain station, written from README.md and NOTES.md, for show.tests to compare logs with.
+// It shares the physics and the lamps with the real one, but none of its relays or its timing. Each
+// district has a switch of its own here, and nothing is sorted.
+import ./district { District }
+import ./generator { Generator, Percent, hertz }
+import ./grid { Grid, survey }
+
+pub type Pick = Int where 0 <= it <= 2
+
+pub type Command =
+  | valve(Pick, Percent)
+  | close(Pick)
+  | sync(Pick)
+  | open(Pick)
+  | lamps(Pick, Percent)
+
+pub data Model {
+  generators: List<Generator>,
+  districts: List<District>,
+  is_lit: [Bool; 3] = [false; 3],
+  driven_since: [Int; 3] = [0; 3],
+  room_since: Int = 0,
+  tick: Int = 0,
+  log: List<Text> = [],
+}
+
+// Returns a line such as "4818 G0 closed" for each order and each relay that acts.
+pub fn plain_log(take model: Model, commands: [(Int, Command)], end: Int) -> List<Text> {
+  loop {
+    for (tick, command) in commands {
+      if tick == model.tick { model.obey(command) }
+    }
+
+    model.trip_generators()
+    while model.join_one() {}
+    while model.shed_one() {}
+    if model.next_to_light() is some(index) and model.tick - model.room_since >= 2000 {
+      model.set_lit(index, true, "connected")
+    }
+
+    if model.tick == end { return model.log }
+    model.pass_tick()
+  }
+}
+
+fn Model.note(edit self, what: Str) { @log.push("{@tick} {what}") }
+
+fn Model.obey(edit self, command: Command) {
+  match command {
+    :valve(index, opening) => {
+      @generators[index].valve = opening
+      @note("G{index} valve {opening}")
+    }
+    :lamps(index, chance) => {
+      @districts[index].chance = chance
+      @note("D{index} lamps {chance}")
+    }
+    :close(index) | :sync(index) if @generators[index].switch == :closed =>
+      @note("G{index} already")
+    :close(index) if @matches(index) => @set_switch(index, :closed, "closed")
+    :close(index) => @note("G{index} refused")
+    :sync(index) => @set_switch(index, :waiting, "waiting")
+    :open(index) => @set_switch(index, :open, "opened")
+  }
+}
+
+fn Model.set_switch(edit self, index: Int, switch: generator.Switch, what: Str) {
+  @generators[index].switch = switch
+  @note("G{index} {what}")
+}
+
+fn Model.set_lit(edit self, index: Int, is_lit: Bool, what: Str) {
+  @is_lit[index] = is_lit
+  @room_since = @tick
+  @note("D{index} {what}")
+}
+
+fn Model.matches(self, index: Int) -> Bool {
+  machine = @generators[index]
+  live = survey(@generators) else return 49.0 <= hertz(machine.speed) <= 51.0
+  turns = (F64(machine.phase) - F64(live.phase)) / 4_294_967_296.0
+  hertz(machine.speed - live.speed).abs() <= 0.2 and (turns - turns.round()).abs() * 360.0 <= 10.0
+}
+
+fn Model.trip_generators(edit self) {
+  for index in 0..3 {
+    if @generators[index].switch != :closed { continue }
+    if hertz(@generators[index].speed) < 40.0 {
+      @set_switch(index, :open, "stalled")
+    } else if @generators[index].valve < 10 and @tick - @driven_since[index] >= 2000 {
+      @set_switch(index, :open, "motored")
+    }
+  }
+}
+
+fn Model.join_one(edit self) -> Bool {
+  for index in 0..3 {
+    if @generators[index].switch == :waiting and @matches(index) {
+      @set_switch(index, :closed, "closed")
+      return true
+    }
+  }
+
+  false
+}
+
+fn Model.demand(self) -> Int {
+  [0, 1, 2].sum(index => if @is_lit[index] { @districts[index].watts } else { 0 })
+}
+
+fn Model.shortage(self) -> Str? {
+  live = survey(@generators) else return "dead"
+  if F64(@demand()) > 1.5 * F64(live.rating) { return "overload" }
+  if @demand() > live.supply and hertz(live.speed) < 48.5 { "slowed" } else { none }
+}
+
+fn Model.shed_one(edit self) -> Bool {
+  cause = @shortage() else return false
+  lit = [0, 1, 2].filter(index => @is_lit[index])
+  least = lit.max_by(index => @districts[index].priority) else return false
+  @set_lit(least, false, copy cause)
+  true
+}
+
+// The most important dark district, if the grid could carry it now.
+fn Model.next_to_light(self) -> Int? {
+  live = try survey(@generators)
+  dark = [0, 1, 2].filter(index => not @is_lit[index])
+  first = try dark.min_by(index => @districts[index].priority)
+  has_room = @demand() + @districts[first].watts <= live.supply and hertz(live.speed) >= 49.0
+  if has_room { first } else { none }
+}
+
+fn Model.pass_tick(edit self) {
+  reading = survey(@generators)
+  demand = @demand()
+  @tick += 1
+  if @next_to_light() is none { @room_since = @tick }
+  for index, edit machine in @generators {
+    var load = 0
+    if machine.switch == :closed and reading is some(live) {
+      load = demand * 50_000 / live.rating + live.pull(machine)
+    }
+
+    if machine.valve >= 10 or load >= -500 { @driven_since[index] = @tick }
+    machine.spin(load)
+  }
+
+  for edit district in @districts { district.step() }
+}
