@@ -5,7 +5,7 @@
 import ./district { District }
 import ./generator { Fault, Generator, Percent, Switch, is_true_fault, must_trip }
 import ./grid { Grid, survey }
-import ./sync { Difference, Mismatch, may_close }
+import ./sync { Difference, Mismatch, is_true_mismatch, may_close }
 import ./town { Shortage, Town, is_due, is_short, is_true }
 
 // Generators and districts are named by their positions in the station.
@@ -175,6 +175,7 @@ fn Station.step(edit self, reading: Grid?) {
   proved require is_settled(self, reading)
   claim @tick == old @tick + 1, has_same_switches(old self, self)
   claim grid.have_turned(old @generators, @generators, reading, (old @town).demand())
+  claim before Town.step(_, seen) { seen == reading }
 
   grid.spin_all(edit @generators, reading, @town.demand())
   @town.step(reading)
@@ -190,10 +191,11 @@ pub spec fn is_obeyed(station: Station, order: Order, event: Event) -> Bool {
     :close(index) => match event {
       :closed(which, _) | :already_closed(which) =>
         which == index and generators.get(index)?.switch == :closed
-      :refused(which, _) => which == index
+      :refused(which, why) => which == index
         and generators.get(index) is some(machine)
         and machine.switch != :closed
         and not may_close(machine, survey(generators))
+        and is_true_mismatch(why, machine, survey(generators))
       else => false
     }
     :sync(index) => match generators.get(index)?.switch {

@@ -1,7 +1,7 @@
 // The rule for closing a generator's switch.
 import ./generator { Generator }
 import ./grid { Grid }
-import ./rotor { Angle, Speed, at_least_centihertz, centihertz, lead, turn }
+import ./rotor { Angle, Speed, angle_from, at_least_centihertz, centihertz, lead, turn }
 
 const max_slip = centihertz(20)
 const max_angle = turn * 10 / 360
@@ -14,6 +14,9 @@ const fastest_start = centihertz(5100)
 pub data Difference { slip: Int, angle: Angle }
 
 pub fn Difference.of(machine: Generator, live: Grid) -> Difference {
+  claim result.slip == machine.speed - live.speed
+  claim result.angle == angle_from(live.phase, machine.phase)
+
   Difference { slip: machine.speed - live.speed, angle: lead(machine.phase, live.phase) }
 }
 
@@ -26,6 +29,7 @@ pub type Mismatch = cannot_start(Speed) | out_of_step(Difference)
 // Returns why the machine's switch mustn't close now, or none if it may.
 pub fn mismatch(machine: Generator, reading: Grid?) -> Mismatch? {
   claim (result is none) == may_close(machine, reading)
+  claim if result is some(why) { is_true_mismatch(why, machine, reading) }
 
   if reading is some(live) {
     difference = Difference.of(machine, live)
@@ -43,4 +47,10 @@ pub spec fn may_close(machine: Generator, reading: Grid?) -> Bool {
   apart = max(Int(machine.phase) - Int(live.phase), Int(live.phase) - Int(machine.phase))
   slip = max(machine.speed - live.speed, live.speed - machine.speed)
   min(apart, counts - apart) * 360 <= 10 * counts and slip * 1000 * 10 <= 2 * counts
+}
+
+// Whether a refusal's figures describe the machine and the grid.
+pub spec fn is_true_mismatch(why: Mismatch, machine: Generator, reading: Grid?) -> Bool {
+  live = reading else return why == :cannot_start(machine.speed)
+  why == :out_of_step(Difference.of(machine, live))
 }

@@ -28,6 +28,18 @@ test line_for {
   :district_connected(0)    => "Vík: connected"
 }
 
+test "a line begins with its exact tick, however late" (tick: Size) {
+  station = script.parse("generator Geysir 9W\nat 0s end").station(1)
+  expect log_line(Entry { tick, event: :opened(0) }, station).words().list()
+    == ["tick", "{tick}", "Geysir:", "switch", "open"]
+}
+
+test hold_text {
+  :dead_grid                  => "no generator on the grid"
+  :too_little(50, 41)         => "it would take 50 W in all, and the supply is 41 W"
+  :too_slow(centihertz(4870)) => "the grid is at 48.70 Hz, and has to reach 49 Hz"
+}
+
 test "a refusal names what's outside its limit" {
   expect line_for(:refused(0, :cannot_start(centihertz(3000))))
     == "REFUSED Geysir: at 30.00 Hz, and a dead grid needs 49 to 51 Hz"
