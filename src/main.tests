@@ -45,6 +45,8 @@ test "a bad script exits with 1 before anything runs, and one that can't be read
 
     expect run_command("-", input: "")
       == CommandResult { exit_code: 1, stderr: "powerstation: -: there's no generator\n" }
+    expect run_command("-", input: concat([short_script, "\n# ", [u8(0xf6)]]))
+      == CommandResult { exit_code: 1, stderr: "powerstation: -: it isn't UTF-8 text\n" }
     expect run_command("missing") == CommandResult {
       exit_code: 2,
       stderr: "powerstation: \"missing\": no such file or folder\n",
@@ -127,6 +129,50 @@ test "a generator's trip is printed once, even on a frame's tick or the very las
     expect process.wait_for_exit(1m) == 0
     expect screen_lines(process, 80, 200).filter(line => line.contains("TRIP"))
       == ["tick 10000  TRIP Hekla: out of steam, and driven as a motor by the others"]
+  })
+}
+
+// Everything goes wrong here, and one frame has many entries.
+const eventful = """
+  generator Geysir 30W
+  generator Hekla 20W
+  district Hospital 8 houses priority 1
+  district Harbour 30 houses priority 2
+  at 0s close Geysir
+  at 0s valve Geysir 100%
+  at 0s sync Geysir
+  at 0s valve Hekla 100%
+  at 0s sync Hekla
+  at 5s close Geysir
+  at 9s lamps Harbour 100%
+  at 9s valve Hekla 0%
+  at 15s open Hekla
+  at 15s valve Geysir 0%
+  at 30s end
+  """
+
+test "watching shows the very log that's printed, for the same seed" with scenarios {
+  with_tool(() => {
+    write_file("eventful", eventful)
+    printed = run_command("eventful --log-only --seed 2").stdout
+    expect ["REFUSED", "already", "motor", "supply short", "stalled"].all(
+      word => printed.contains(word)
+    )
+    expect printed != run_command("eventful --log-only").stdout
+
+    process = start_command("eventful --watch --seed 2", has_terminal: true)
+    expect process.wait_for_exit(1m) == 0
+    expect screen_lines(process, 80, 200).filter(line => line.starts_with("tick")).join("\n")
+      == printed.trim_end()
+  })
+}
+
+test "watching draws 20 times a second, in color" with scenarios {
+  with_tool(() => {
+    process = start_command("short --watch", has_terminal: true)
+    expect process.wait_for_exit(1m) == 0
+    expect process.terminal_output().count(" s ──") == 12 * 20
+    expect process.terminal_output().contains("\u{1b}[93m█\u{1b}[m")
   })
 }
 

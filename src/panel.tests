@@ -16,7 +16,11 @@ const cast = """
   """
 
 fn picture_at(time: Str, orders: Str = "") -> Text {
-  var played = Show.new(script.parse("{cast}\n{orders}\nat {time} end"), 1, 1 << 40)
+  last_picture("{cast}\n{orders}\nat {time} end")
+}
+
+fn last_picture(text: Str) -> Text {
+  var played = Show.new(script.parse(text), 1, 1 << 40)
   while played.next() is not none {}
   draw(played.station).join("\n")
 }
@@ -71,4 +75,50 @@ test "lamps are steady on a strong grid, and flicker on a strained one" {
 
   expect harbour.all(row => row.contains("▓") and row.contains("█"))
   expect harbour[0] != harbour[1]
+}
+
+// Two machines start together, and light the districts by tick 12,818.
+const pair = """
+  generator Geysir 50W
+  generator Hekla 50W
+  district Hospital 8 houses priority 1
+  district Harbour 8 houses priority 2
+  district Suburb 8 houses priority 3
+  district Farms 8 houses priority 4
+  at 0s valve Geysir 100%
+  at 0s valve Hekla 100%
+  at 0s sync Geysir
+  at 0s sync Hekla
+  """
+
+test "the panel shows just the connected districts as lit, and that the next is coming" {
+  lit = each(0..=4)
+  picture = last_picture("{pair}\nat {5 + 2 * lit}s end")
+  expect picture.count("_ _ _ _ _ _ _ _") == 4 - lit
+  expect picture.count("dark: ") == 4 - lit
+  expect picture.contains("dark: about to be connected") == (lit < 4)
+}
+
+test "the machine with more steam runs ahead, and carries the other" {
+  picture = last_picture("{pair}\nat 14s valve Hekla 12%\nat 15s end")
+  expect picture.contains("23 W of lamps on 46 W of supply\n")
+  expect picture.contains("    7°  100%   24 W\n")
+  expect picture.contains("   -7°   12%   -1 W\n")
+}
+
+test "a machine that has only just left the grid is ready to close" {
+  expect last_picture("{pair}\nat 14s open Hekla\nat 14s end").contains("open: ready to close\n")
+}
+
+test "machines that swing against each other strain a grid whose own speed is fine" {
+  swinging = [u16(4990), 5010].map(hundredths => Generator {
+    name: "G",
+    rating: 50,
+    speed: centihertz(hundredths),
+    switch: :closed,
+  })
+
+  live = grid.survey(swinging) else panic("the grid is dead")
+  expect wording.hertz(live.speed) == "50.00 Hz"
+  expect wording.hertz(strain(live, swinging)) == "1.00 Hz"
 }
