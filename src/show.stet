@@ -31,6 +31,7 @@ pub type Show {
 
 pub fn Show.new(plan: Script, seed: Int, frame_ticks: Interval) -> Show {
   claim result.cues == plan.cues, result.next_cue == 0, result.end == plan.end
+  claim identical(result.station, plan.station(seed))
 
   Show {
     station: plan.station(seed),

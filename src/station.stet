@@ -97,11 +97,15 @@ pub fn Station.run_until(edit self, stop: Size) -> Entry? {
     @tick == stop and has_same_switches(old self, self)
   }
 
+  // The clock only moves by `step`, which waits for the relays.
+  claim @tick == old @tick + Station.step.calls.size
+
   // So what `work_relays` claims of its events is true of every entry.
   claim if result is some(entry) { last Station.work_relays returned some(entry.event) }
 
   while @tick < stop {
     invariant old @tick <= @tick <= stop and has_same_switches(old self, self)
+    invariant @tick == old @tick + Station.step.calls.size
 
     reading = survey(@generators)
     if @work_relays(reading) is some(event) { return Entry { tick: @tick, event } }
