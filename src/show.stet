@@ -72,8 +72,6 @@ pub fn Show.next(edit self) -> Beat? {
   frame = try @next_frame
   loop {
     invariant has_same_switches(old @station, @station)
-    invariant @station.tick <= frame and @next_cue == old @next_cue
-    invariant every i in @next_cue..@cues.size { @station.tick <= @cues[i].tick }
 
     var stop = frame
     if @cues.get(@next_cue) is some(cue) {

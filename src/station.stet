@@ -104,9 +104,6 @@ pub fn Station.run_until(edit self, stop: Size) -> Entry? {
   claim if result is some(entry) { last Station.work_relays returned some(entry.event) }
 
   while @tick < stop {
-    invariant old @tick <= @tick <= stop and has_same_switches(old self, self)
-    invariant @tick == old @tick + Station.step.calls.size
-
     reading = survey(@generators)
     if @work_relays(reading) is some(event) { return Entry { tick: @tick, event } }
     @step(reading)

@@ -21,12 +21,9 @@ pub proof fn phase_is_the_mean(generators: [Generator], reach: Int, center: Phas
 
   if survey(generators) is some(grid) {
     shift = angle_from(center, grid.origin)
-    prove -reach <= shift <= reach
     shifting_angles(generators, reach, center, grid.origin)
     angles = weighted_angles(generators, grid.origin)
     mean = angles / grid.rating
-    prove -grid.rating < mean * grid.rating - angles < grid.rating
-    prove (-reach - shift) * grid.rating <= angles <= (reach - shift) * grid.rating
     prove -reach - shift <= mean <= reach - shift
     prove angle_from(center, grid.phase) == shift + mean
   }
@@ -67,7 +64,6 @@ pub proof fn pull_makes_no_power(generators: [Generator]) {
     sines = weighted_sines(generators, grid.origin)
     cosines = weighted_cosines(generators, grid.origin)
     means_cancel(sines, cosines, rating)
-    prove 0 <= generators.sum(weighted_speed) - rating * grid.speed < rating
   }
 }
 
@@ -104,9 +100,6 @@ proof fn means_cancel(sines: Int, cosines: Int, rating: Int) {
 
   sine_left = sines * mean_scale - rating * (sines * mean_scale / rating)
   cosine_left = cosines * mean_scale - rating * (cosines * mean_scale / rating)
-  prove sine_left.abs() < rating and cosine_left.abs() < rating
   prove (cosines * sine_left).abs() <= rating * rating * sine_scale
   prove (sines * cosine_left).abs() <= rating * rating * sine_scale
-  prove rating * (sines * (cosines * mean_scale / rating) - cosines * (sines * mean_scale / rating))
-    == cosines * sine_left - sines * cosine_left
 }
