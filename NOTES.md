@@ -25,6 +25,9 @@ SPEC.md is a brief, so these are decisions that the owner may want to change.
 5. Connected machines pull each other into step, and the pull makes no power of its own.
 6. The inner loop never allocates.
 7. The same script and seed always give the same log, however often the dials are drawn.
+8. A generator trips when it's below 40 Hz, or has been driven for 2 s in a row with its valve under
+   10%, and at no other time.
+9. Every order is obeyed once, at its tick.
 
 ## Other rules that a user would notice
 - Within a tick, orders go first, then generators trip, then waiting ones join, and then districts

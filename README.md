@@ -77,25 +77,47 @@ A tick is a millisecond. Lines may come in any order, and orders for one tick ru
 
 ## What's proved
 
-- A switch closes only within those limits of the grid's speed and phase, and `close` is never refused
-  within them. The grid's speed, rating and supply are proved to be those of the connected machines.
-  Working out its phase is only tested.
-- Districts are disconnected strictly from the end of the town's list, and reconnected from its
-  start. Sorting that list by the script's priorities is only tested.
-- A district trips only when supply has fallen short as described above, and the clock never moves on
-  while one still has to. None trips while the supply covers the town's lamps, and none is
-  reconnected unless it does.
-- Every connection that the station makes or breaks comes back as a log entry with that tick, and a
-  district's trip carries its true cause and figures. Wording and printing the entries is only tested.
-- Running the station, orders included, never allocates or frees memory. Reading the script and
-  printing do.
+These hold for every script that's accepted, unless a check at run time stops the program.
+
+- **Closing.** A switch closes only within those limits of the grid's speed and phase. `close` is never
+  refused within them, and the clock never moves on while a `sync` could close.
+- **The grid.** Its rating, supply, speed and phase are those of all the connected machines. While
+  they fit in less than half a turn, its phase lies among theirs and is their weighted mean, whichever
+  is listed first. That they stay so close is only tested.
+- **Priority.** No district is dark while one with a higher priority number is connected. A district's
+  number is the one that its `priority` word spells, and it stays with that district through the sort
+  and the run. Splitting the script into lines and words is only tested.
+- **Districts.** One trips only when supply has fallen short as described above, and the clock never
+  moves on while one still has to. None trips while the supply covers the lamps of the connected
+  districts. One comes back just when there has been enough supply for it, at 49 Hz or more, for 2 s
+  in a row.
+- **Generators.** One trips only below 40 Hz, or after being driven for 2 s in a row with its valve
+  under 10%, and the clock never moves on while one still has to.
+- **Orders.** Each order that was read is obeyed once, at its tick and before that tick's relays.
+  Looking up its name, and keeping one tick's orders as they were written, are only tested.
+- **The log.** Every switch that moves, and every district that's connected or cut off, gives one
+  entry with that tick, up to and including the last tick. A trip carries its true cause and figures,
+  and a closing or a refusal its true speed and phase. Without `--watch`, each entry is printed once,
+  in order. The wording of its line, and all of `--watch`, are only tested.
+- **The pull** between machines makes or loses less than 0.006% of the grid's rating.
+- **Memory.** Running the station, orders included, never allocates or frees memory. Reading the
+  script and printing do.
 
 ## What's only tested
 
-- The physics: the sine table, turbines and pull against plain floating-point versions, that machines
-  fall into step and stay there, and that the pull makes no power beyond rounding.
-- When generators trip, how long districts wait, reading scripts, the panel and `--watch`.
-- That the log is the same however often the dials are drawn.
+- The rest of the physics: the sine table, the turbines and the strength of the pull against plain
+  floating-point versions, and that machines fall into step and stay there.
+- That the log is the same however often the dials are drawn, and which relay goes first within a
+  tick. Generated scripts are compared with a plain station in src/model.tests.
+- Reading scripts and options, how houses choose, the wording, the panel and `--watch`.
+- That a run ends, and doesn't fail one of the checks below.
 
-Overflow and indexes are checked at run time where the compiler can't rule them out. A simulated day
-with two generators takes about 3 s, and 10,000 generators run about ten times faster than real time.
+## What's checked at run time
+
+Overflow, indexes and ranges are checked where the compiler can't rule them out, and so is that a
+rotor stays below 500 Hz.
+
+## Speed
+
+A simulated day with two generators takes about 3 s, and 10,000 generators run about ten times faster
+than real time.
