@@ -64,6 +64,9 @@ pub proof fn pull_makes_no_power(generators: [Generator]) {
     sines = weighted_sines(generators, grid.origin)
     cosines = weighted_cosines(generators, grid.origin)
     means_cancel(sines, cosines, rating)
+
+    // The slips cancel too, apart from the remainder of the mean speed.
+    prove 0 <= generators.sum(weighted_speed) - rating * grid.speed < rating
   }
 }
 
@@ -102,4 +105,8 @@ proof fn means_cancel(sines: Int, cosines: Int, rating: Int) {
   cosine_left = cosines * mean_scale - rating * (cosines * mean_scale / rating)
   prove (cosines * sine_left).abs() <= rating * rating * sine_scale
   prove (sines * cosine_left).abs() <= rating * rating * sine_scale
+
+  // All but the remainders of the two divisions cancel.
+  prove rating * (sines * (cosines * mean_scale / rating) - cosines * (sines * mean_scale / rating))
+    == cosines * sine_left - sines * cosine_left
 }
