@@ -86,13 +86,14 @@ These hold for every script that's accepted, unless a check at run time stops th
   is listed first. That they stay so close is only tested.
 - **Priority.** No district is dark while one with a higher priority number is connected. A district's
   number is the one that its `priority` word spells, and it stays with that district through the sort
-  and the run. Splitting the script into lines and words is only tested.
+  and the run. The rest of reading its line is only tested.
 - **Districts.** One trips only when supply has fallen short as described above, and the clock never
   moves on while one still has to. None trips while the supply covers the lamps of the connected
   districts. One comes back just when there has been enough supply for it, at 49 Hz or more, for 2 s
   in a row.
 - **Generators.** One trips only below 40 Hz, or after being driven for 2 s in a row with its valve
-  under 10%, and the clock never moves on while one still has to.
+  under 10%, and the clock never moves on while one still has to. That count is proved for each
+  tick, order and relay. That the loop around them leaves it alone is only tested.
 - **Orders.** Each order that was read is obeyed once, at its tick and before that tick's relays.
   Looking up its name, and keeping one tick's orders as they were written, are only tested.
 - **The log.** Every switch that moves, and every district that's connected or cut off, gives one

@@ -17,6 +17,7 @@ pub type Script {
 }
   claim is_ranked(@districts)
   claim is_timely(@cues, @end)
+  claim every machine in @generators { machine.switch == :open and machine.motored_for == 0 }
 
 pub spec fn is_timely(cues: [Cue], end: Int) -> Bool {
   every j in 0..cues.size {
@@ -103,6 +104,7 @@ type Cast {
   district_places: Map<Text, Size> = Map(),
   priorities: Set<Int> = Set(),
 }
+  claim every machine in @generators { machine.switch == :open and machine.motored_for == 0 }
   claim every plan in @districts { @priorities.has(plan.priority) }
   claim every j in 0..@districts.size {
     every i in 0..j { @districts[i].priority != @districts[j].priority }

@@ -177,6 +177,7 @@ fn Station.step(edit self, reading: Grid?) {
   claim @tick == old @tick + 1, has_same_switches(old self, self)
   claim grid.have_turned(old @generators, @generators, reading, (old @town).demand())
   claim before Town.step(_, seen) { seen == reading }
+  claim Town.step.calls.size == 1
 
   grid.spin_all(edit @generators, reading, @town.demand())
   @town.step(reading)

@@ -47,7 +47,7 @@ pub fn Town.new(take districts: List<District>) -> Town {
 }
 
 pub fn Town.set_chance(edit self, district: Size, chance: Percent) {
-  claim is_same_order(old @districts, @districts)
+  claim is_same_order(old @districts, @districts), @settled_for == old @settled_for
 
   @districts[district].chance = chance
 }
