@@ -1,3 +1,4 @@
+import ./generator { Percent }
 import ./script
 import ./show { Show }
 
@@ -19,11 +20,13 @@ fn picture_at(time: Str, orders: Str = "") -> Text {
   last_picture("{cast}\n{orders}\nat {time} end")
 }
 
-fn last_picture(text: Str) -> Text {
+fn last_station(text: Str) -> Station {
   var played = Show.new(script.parse(text), 1, 1 << 40)
   while played.next() is not none {}
-  draw(played.station).join("\n")
+  played.station
 }
+
+fn last_picture(text: Str) -> Text { draw(last_station(text)).join("\n") }
 
 test dial {
   0, 10, 2   => "├─●─┤"
@@ -64,6 +67,45 @@ test "following the advice on the valve gets a generator onto the grid" {
   orders = "at 20s valve Þeistareykir 12%\nat 20s sync Þeistareykir"
   expect picture_at("20s").contains("try the valve at 12%")
   expect not picture_at("40s", orders).contains("waiting")
+}
+
+// Geysir carries a steady town, and Hekla is off the grid. From this second on, a visitor syncs
+// Hekla, reads the panel every 5 s and does as it says. Returns whether it joins within 90 s.
+fn joins_as_advised(geysir: Percent, lamps: Size, hekla: Percent, second: Size) -> Bool {
+  var station = last_station("""
+    generator Geysir 1000W
+    generator Hekla 30W
+    district Town {max(lamps, 1)} houses priority 1
+    at 0s lamps Town 0%
+    at 0s valve Geysir 100%
+    at 0s sync Geysir
+    at 3s valve Hekla {hekla}%
+    at 7s valve Geysir {geysir}%
+    at 7s lamps Town {if lamps == 0 { 0 } else { 100 }}%
+    at {second}s end
+    """)
+
+  expect station.town.demand() == lamps
+  _ = station.obey(:sync(1))
+  for _ in 0..18 {
+    if draw(station).join("\n").cut_text("try the valve at ").1 is some(rest) {
+      opening = rest.cut('%').0.to_int() else panic("the advice has no number")
+      _ = station.obey(:valve(1, opening))
+    }
+
+    next_look = station.tick + 5000
+    while station.run_until(next_look) is not none {}
+    while station.settle() is not none {}
+    if station.generators[1].switch == :closed { return true }
+  }
+
+  false
+}
+
+test joins_as_advised {
+  100, 0, 0, 21   => true  // The same valve as Geysir's would never bring the phase round.
+  100, 0, 100, 20 => true  // Hekla already has that valve.
+  20, 100, 0, 20  => true  // The valve that holds 49 Hz takes minutes to get there from rest.
 }
 
 test "lamps are steady on a strong grid, and flicker on a strained one" {
