@@ -108,6 +108,20 @@ test joins_as_advised {
   20, 100, 0, 20  => true  // The valve that holds 49 Hz takes minutes to get there from rest.
 }
 
+type Running = Int where 10 <= it <= 100
+type Second = Int where 15 <= it <= 30
+
+test "the advice gets any generator onto any steady grid that carries its lamps" (
+  geysir: Running,
+  load: Percent,
+  hekla: Percent,
+  second: Second,
+) {
+  set_time_limit(120s)
+  supply = 10 * (geysir - 10)
+  expect joins_as_advised(geysir, supply * load / 100, hekla, second)
+}
+
 test "lamps are steady on a strong grid, and flicker on a strained one" {
   expect not picture_at("8.5s").contains("▓")
 
