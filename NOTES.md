@@ -39,6 +39,9 @@ SPEC.md is a brief, so these are decisions that the owner may want to change.
 - A generator counts as driven while the others give it more than 1% of its rating. One tick's break,
   or one with its valve at 10% or more, starts the 2 s again. If it has also stalled, that's the cause.
 - A generator that has tripped stays off until the script closes or syncs it again.
+- The panel suggests a valve that settles 0.05 to 0.2 Hz from the grid, unless the present one does,
+  and first 100% for a rotor that's too slow and below 49 Hz. It suggests none for a dead grid, or one
+  below about 48.8 Hz, which no valve holds. Following it joins a steady grid within 90 s.
 - A refused `close` doesn't call off a `sync`.
 - Each house chooses afresh once in 4 s, so a `lamps` order takes that long to reach them all. Houses
   go on choosing while they're dark. Their choices depend on the seed and the district's priority.

@@ -66,7 +66,8 @@ A tick is a millisecond. Lines may come in any order, and orders for one tick ru
   between 49 and 51 Hz, so the grid slows as lamps come on.
 - **To join,** a generator has to be within 0.2 Hz and 10° of the grid, or at 49 to 51 Hz if the
   grid is dead. An unloaded one settles at 49 Hz with a 10% valve, 50 Hz with 20% and 50.8 Hz with
-  100%. Trim the valve as the panel suggests, `sync`, and open the valve once it has joined.
+  100%. Run it up at 100%, trim the valve as the panel suggests, `sync`, and open the valve once it
+  has joined. Its speed has to differ a little from the grid's, or its phase never comes round.
 - **Districts trip,** least important first, when their lamps want more than the supply and the grid
   is below 48.5 Hz. They trip at once if the load is above 150% of the connected ratings, or the
   grid is dead. They come back one at a time, after 2 s of enough supply at 49 Hz or more.

@@ -72,13 +72,20 @@ fn friction(speed: Speed) -> Int {
   half + half * speed / rated_speed
 }
 
-// The narrowest valve that holds an unloaded rotor at this speed or above, if any does.
-pub fn valve_for(speed: Speed) -> Percent? {
-  for valve in 0..=100 {
-    if admitted(valve, speed) >= friction(speed) { return valve }
+// The speed at which a rotor settles while it's off the grid.
+pub fn unloaded_speed(valve: Percent) -> Speed { unloaded_speeds[valve] }
+
+const unloaded_speeds = List.filled_by(101, valve => balanced_speed(valve))
+
+// Searches for the lowest speed at which there's no steam to spare after friction.
+fn balanced_speed(valve: Percent) -> Speed {
+  var low: Speed = 0, high: Speed = governor_shut
+  while low < high {
+    middle = (low + high) / 2
+    if admitted(valve, middle) > friction(middle) { low = middle + 1 } else { high = middle }
   }
 
-  none
+  low
 }
 
 // Turns the rotor for one tick, against the torque that the grid takes from it.

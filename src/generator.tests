@@ -51,12 +51,10 @@ test "a machine that's loaded to exactly its limit recovers from a dip" {
   expect hertz(after(dipped, 60, load: 45_000).speed) > 48.0
 }
 
-test valve_for {
-  centihertz(4900) => 10
-  centihertz(4999) => 20
-  centihertz(5001) => 21
-  centihertz(5079) => 96
-  centihertz(5090) => none
+test "a rotor that has been run up settles at its valve's unloaded speed" {
+  valve: Percent = each(10, 11, 20, 21, 66, 96, 100)
+  settled = after(Generator { name: "G", rating: 60, valve, speed: rated_speed }, 30)
+  expect hertz(settled.speed - unloaded_speed(valve)).abs() < 0.001
 }
 
 test "a small change of steam lags as much as a large one" {

@@ -1,5 +1,6 @@
 // Draws the dials and the town, in 80 columns if the names are short.
 import unicode
+import ./advice
 import ./district { District }
 import ./generator { Generator, full_steam, rated_speed }
 import ./grid { Grid }
@@ -38,7 +39,7 @@ pub fn draw(station: Station) -> List<Text> {
 
   for machine in station.generators {
     lines.push(panel.generator_row(machine, station.town.demand()))
-    if machine.switch != :closed { lines.push(panel.row("", panel.advice(machine))) }
+    if machine.switch != :closed { lines.push(panel.row("", panel.why_open(machine))) }
   }
 
   lines.push("")
@@ -114,16 +115,20 @@ fn Panel.generator_row(self, machine: Generator, demand: Size) -> Text {
   @row(machine.name, "{speed_dial(machine.speed)}  {phase}{valve.pad_start(6)}{gives.pad_start(7)}")
 }
 
-// Says what keeps a generator off the grid, and which valve setting would match the grid's speed.
-fn Panel.advice(self, machine: Generator) -> Text {
+// Says what keeps a generator off the grid, and which valve setting would help it to join.
+fn Panel.why_open(self, machine: Generator) -> Text {
   state = if machine.switch == :waiting { "waiting" } else { "open" }
   mismatch = sync.mismatch(machine, @reading) else return "{state}: ready to close"
-  valve = if @reading is some(live) { generator.valve_for(live.speed) } else { none }
-  if mismatch is :out_of_step(gap) and not gap.is_speed_close() and valve is some(opening) {
-    return "{state}: {wording.slip_text(gap.slip)}; try the valve at {opening}%"
+  valve = if @reading is some(live) { advice.valve_to_try(machine, live.speed) } else { none }
+  opening = valve else return "{state}: {wording.mismatch_text(mismatch)}"
+
+  // There's only room for one reason beside the advice, and the speed has to match first.
+  reason = match mismatch {
+    :out_of_step(gap) if not gap.is_speed_close() => wording.slip_text(gap.slip)
+    else => wording.mismatch_text(mismatch)
   }
 
-  "{state}: {wording.mismatch_text(mismatch)}"
+  "{state}: {reason}; try the valve at {opening}%"
 }
 
 // How deeply the lamps flicker, as a speed. They're steady on a calm grid above 49.5 Hz, and dip

@@ -44,7 +44,7 @@ test "the whole panel" {
     Grid          ├──────●──┼─────────┤ 49.33 Hz  38 W of lamps on 45 W of supply
     Geysir        ├──────●──┼─────────┤ 49.33 Hz  ├────────●────────┤    0°  100%   38 W
     Þeistareykir  ├─────────┼───●─────┤ 50.80 Hz  ├──●─────┼────────┤ -115°  100%      -
-                  open: 1.47 Hz fast; try the valve at 12%
+                  open: 1.47 Hz fast; try the valve at 11%
 
     Hospital      █ · ▓ · █ █ █ ▓                                                    6 W
     Harbour       █ █ ▓ ▓ █ █ █ ▓ ▓ █ █ ▓ ▓ █ █ ▓ ▓ █ █ ▓ ▓ █ █ █ ▓ ▓ █ █ ▓ ▓       32 W
@@ -64,8 +64,8 @@ test "a dead grid says why each generator is off, and why the town is dark" {
 }
 
 test "following the advice on the valve gets a generator onto the grid" {
-  orders = "at 20s valve Þeistareykir 12%\nat 20s sync Þeistareykir"
-  expect picture_at("20s").contains("try the valve at 12%")
+  orders = "at 20s valve Þeistareykir 11%\nat 20s sync Þeistareykir"
+  expect picture_at("20s").contains("try the valve at 11%")
   expect not picture_at("40s", orders).contains("waiting")
 }
 

@@ -3,7 +3,7 @@ import ./generator { Generator }
 import ./grid { Grid }
 import ./rotor { Angle, Speed, angle_from, at_least_centihertz, centihertz, lead, turn }
 
-const max_slip = centihertz(20)
+pub const max_slip = centihertz(20)
 const max_angle = turn * 10 / 360
 
 // The speeds at which a generator may start a dead grid.

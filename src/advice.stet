@@ -1,0 +1,38 @@
+// Chooses the valve setting that the panel suggests for a generator that's off the grid.
+import ./generator { Generator, Percent, friction_percent, governor_open, unloaded_speed }
+import ./rotor { Speed, centihertz }
+import ./sync { max_slip }
+
+// A machine at the grid's very speed would never come round to its phase. This much takes 20 s.
+const min_slip = centihertz(5)
+const best_slip = (min_slip + max_slip) / 2
+
+// Returns none if the valve is best left alone, or if no setting could match the grid's speed.
+pub fn valve_to_try(machine: Generator, grid_speed: Speed) -> Percent? {
+  trimmed = try trimmed_valve(grid_speed)
+
+  // Until the governor takes hold, a trimmed valve would need minutes to bring the rotor up.
+  if machine.speed < min(governor_open, grid_speed - max_slip) {
+    return if machine.valve == 100 { none } else { 100 }
+  }
+
+  will_do = machine.valve == trimmed or min_slip <= slip(machine.valve, grid_speed) <= max_slip
+  if will_do { none } else { trimmed }
+}
+
+// Of the settings that the governor holds close to the grid's speed, the one with the best slip.
+fn trimmed_valve(grid_speed: Speed) -> Percent? {
+  var best: Percent? = none, least_miss = Int.max_value()
+  for valve in friction_percent..=100 {
+    miss = (slip(valve, grid_speed) - best_slip).abs()
+    if slip(valve, grid_speed) <= max_slip and miss < least_miss {
+      best = valve
+      least_miss = miss
+    }
+  }
+
+  best
+}
+
+// How far from the grid's speed a rotor would settle, on either side.
+fn slip(valve: Percent, grid_speed: Speed) -> Int { (unloaded_speed(valve) - grid_speed).abs() }
