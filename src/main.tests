@@ -81,6 +81,22 @@ test "priority 10 goes dark before priority 2, however they're written" with sce
   })
 }
 
+test "a speed that has just missed a limit isn't printed as the limit" with scenarios {
+  with_tool(() => {
+    input = """
+      generator Geysir 30W
+      at 0s valve Geysir 100%
+      at 4.817s close Geysir
+      at 5s close Geysir
+      at 6s valve Geysir 0%
+      at 30s end
+      """
+    log = run_command("- --log-only", input: input).stdout.lines()
+    expect log[1] == "tick 4817   REFUSED Geysir: at 48.99 Hz, and a dead grid needs 49 to 51 Hz"
+    expect log[4] == "tick 16562  TRIP Geysir: stalled at 39.99 Hz"
+  })
+}
+
 test "the dials are drawn among the log's lines, as often as asked and at the end" with scenarios {
   with_tool(() => {
     lines = run_command("short --dials 5s").stdout.lines().map(line => "{line.first_bytes(13)}")
