@@ -122,6 +122,14 @@ test "the advice gets any generator onto any steady grid that carries its lamps"
   expect joins_as_advised(geysir, supply * load / 100, hekla, second)
 }
 
+test "a slip beside the advice is printed above its limit" (excess: wording.Excess) {
+  live = Grid { rating: 50, supply: 45, speed: rated_speed, phase: 0 }
+  speed = rated_speed + (centihertz(20) + excess * each(1, 100)) * each(-1, 1)
+  panel = Panel { name_width: 8, reading: live, strain: 0 }
+  line = panel.why_open(Generator { name: "G", rating: 50, speed })
+  expect line.contains("try the valve") and wording.figure_in(line, " Hz") > 0.2
+}
+
 test "lamps are steady on a strong grid, and flicker on a strained one" {
   expect not picture_at("8.5s").contains("▓")
 
