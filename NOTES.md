@@ -45,6 +45,7 @@ SPEC.md is a brief, so these are decisions that the owner may want to change.
 - A refused `close` doesn't call off a `sync`.
 - Each house chooses afresh once in 4 s, so a `lamps` order takes that long to reach them all. Houses
   go on choosing while they're dark. Their choices depend on the seed and the district's priority.
+- Figures are rounded to the nearest, but one that has broken a limit is never printed as the limit.
 - A name is one word without `#` or control characters. Case matters, and no two things share a name.
 - A script needs a generator, but no district. An order after the end is a mistake.
 - The dials are also drawn at the end. `--watch` ignores `--dials`, draws 20 times a second, and cuts

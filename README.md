@@ -5,8 +5,8 @@ a model town lit. The program prints dials, flickering lamps, and the tick and c
 
 ```
 tick 38000  Hekla: valve set to 0%
-tick 38411  TRIP Suburb: supply short, 41 W for 66 W of lamps, at 48.50 Hz
-tick 38411  TRIP OldTown: supply short, 41 W for 50 W of lamps, at 48.50 Hz
+tick 38411  TRIP Suburb: supply short, 41 W for 66 W of lamps, at 48.49 Hz
+tick 38411  TRIP OldTown: supply short, 41 W for 50 W of lamps, at 48.49 Hz
 
 ── 40.000 s ────────────────────────────────────────────────────────────────────
           48        50        52          behind   0    ahead       valve  gives

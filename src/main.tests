@@ -226,8 +226,8 @@ test "the example tells the story that its comments promise" with scenarios {
       "tick 4818   Geysir: switch closed, and the grid is live",
       "tick 13000  REFUSED Hekla: 1.12 Hz fast (limit 0.2) and 132.5° ahead (limit 10)",
       "tick 20062  Hekla: switch closed, 0.10 Hz fast and 10.0° behind",
-      "tick 38411  TRIP Suburb: supply short, 41 W for 66 W of lamps, at 48.50 Hz",
-      "tick 38411  TRIP OldTown: supply short, 41 W for 50 W of lamps, at 48.50 Hz",
+      "tick 38411  TRIP Suburb: supply short, 41 W for 66 W of lamps, at 48.49 Hz",
+      "tick 38411  TRIP OldTown: supply short, 41 W for 50 W of lamps, at 48.49 Hz",
       "tick 40411  TRIP Hekla: out of steam, and driven as a motor by the others",
       "tick 51737  Hekla: switch closed, 0.14 Hz fast and 10.0° behind",
     ]

@@ -124,7 +124,7 @@ fn Panel.why_open(self, machine: Generator) -> Text {
 
   // There's only room for one reason beside the advice, and the speed has to match first.
   reason = match mismatch {
-    :out_of_step(gap) if not gap.is_speed_close() => wording.slip_text(gap.slip)
+    :out_of_step(gap) if not gap.is_speed_close() => wording.slip_text(gap)
     else => wording.mismatch_text(mismatch)
   }
 

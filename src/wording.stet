@@ -1,39 +1,52 @@
 // Puts the station's events and figures into a visitor's words.
-import ./generator { Fault }
+import ./generator { Fault, rated_speed }
 import ./rotor { ticks_per_second, turn }
 import ./station { Entry, Station }
 import ./sync { Difference, Mismatch }
 import ./town { Hold, Shortage }
 
-pub fn hertz(speed: Int) -> Text {
-  "{(F64(speed * ticks_per_second) / F64(turn)).to_fixed(2)} Hz"
+// Rounds to the nearest, but a value that has broken a limit is never rounded back onto it.
+fn figure(value: F64, places: Int, broken_limit: F64?) -> Text {
+  nearest = value.to_fixed(places)
+  limit = broken_limit else return nearest
+  if nearest != limit.to_fixed(places) { return nearest }
+  step = 0.1.powi(places)
+  (if value < limit { limit - step } else { limit + step }).to_fixed(places)
+}
+
+pub fn hertz(speed: Int, broken_limit: F64? = none) -> Text {
+  "{figure(F64(speed * ticks_per_second) / F64(turn), 2, broken_limit)} Hz"
 }
 
 pub fn seconds(ticks: Size) -> Text {
   "{ticks / ticks_per_second}.{(ticks % ticks_per_second).zero_pad(3)} s"
 }
 
-fn degrees(angle: Int) -> Text { "{(F64(angle * 360) / F64(turn)).to_fixed(1)}°" }
-
-pub fn slip_text(slip: Int) -> Text {
-  "{hertz(slip.abs())} {if slip < 0 { "slow" } else { "fast" }}"
+fn degrees(angle: Int, broken_limit: F64?) -> Text {
+  "{figure(F64(angle * 360) / F64(turn), 1, broken_limit)}°"
 }
 
-fn angle_text(angle: Int) -> Text {
-  "{degrees(angle.abs())} {if angle < 0 { "behind" } else { "ahead" }}"
+pub fn slip_text(gap: Difference) -> Text {
+  amount = hertz(gap.slip.abs(), if gap.is_speed_close() { none } else { 0.2 })
+  "{amount} {if gap.slip < 0 { "slow" } else { "fast" }}"
+}
+
+fn angle_text(gap: Difference) -> Text {
+  amount = degrees(gap.angle.abs(), if gap.is_phase_close() { none } else { 10.0 })
+  "{amount} {if gap.angle < 0 { "behind" } else { "ahead" }}"
 }
 
 // Names only what's outside its limit, since that's what the visitor has to change.
 pub fn mismatch_text(mismatch: Mismatch) -> Text {
   match mismatch {
-    :cannot_start(speed) => "at {hertz(speed)}, and a dead grid needs 49 to 51 Hz"
+    :cannot_start(speed) => {
+      broken_limit = if speed < rated_speed { 49.0 } else { 51.0 }
+      "at {hertz(speed, broken_limit)}, and a dead grid needs 49 to 51 Hz"
+    }
     :out_of_step(difference) => {
       var faults = List<Text>()
-      if not difference.is_speed_close() { faults.push("{slip_text(difference.slip)} (limit 0.2)") }
-      if not difference.is_phase_close() {
-        faults.push("{angle_text(difference.angle)} (limit 10)")
-      }
-
+      if not difference.is_speed_close() { faults.push("{slip_text(difference)} (limit 0.2)") }
+      if not difference.is_phase_close() { faults.push("{angle_text(difference)} (limit 10)") }
       faults.join(" and ")
     }
   }
@@ -44,7 +57,7 @@ pub fn shortage_text(cause: Shortage) -> Text {
     :dead_grid => "no generator on the grid"
     :overload(demand, rating) => "overload, {demand} W of lamps on generators rated {rating} W"
     :slowed(demand, supply, speed) =>
-      "supply short, {supply} W for {demand} W of lamps, at {hertz(speed)}"
+      "supply short, {supply} W for {demand} W of lamps, at {hertz(speed, broken_limit: 48.5)}"
   }
 }
 
@@ -52,20 +65,20 @@ pub fn hold_text(hold: Hold) -> Text {
   match hold {
     :dead_grid => "no generator on the grid"
     :too_little(demand, supply) => "it would take {demand} W in all, and the supply is {supply} W"
-    :too_slow(speed) => "the grid is at {hertz(speed)}, and has to reach 49 Hz"
+    :too_slow(speed) => "the grid is at {hertz(speed, broken_limit: 49.0)}, and has to reach 49 Hz"
   }
 }
 
 fn fault_text(cause: Fault) -> Text {
   match cause {
-    :stalled(speed) => "stalled at {hertz(speed)}"
+    :stalled(speed) => "stalled at {hertz(speed, broken_limit: 40.0)}"
     :motored => "out of steam, and driven as a motor by the others"
   }
 }
 
 fn closing_text(difference: Difference?) -> Text {
   match difference {
-    some(by) => "switch closed, {slip_text(by.slip)} and {angle_text(by.angle)}"
+    some(by) => "switch closed, {slip_text(by)} and {angle_text(by)}"
     none => "switch closed, and the grid is live"
   }
 }
