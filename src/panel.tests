@@ -170,6 +170,22 @@ test "the machine with more steam runs ahead, and carries the other" {
   expect picture.contains("   -7°   12%   -1 W\n")
 }
 
+test "a large machine's watts don't run into its valve" {
+  picture = last_picture("""
+    generator Geysir 10000W
+    generator Hekla 10000W
+    district Town 10000 houses priority 1
+    at 0s lamps Town 100%
+    at 0s valve Geysir 100%
+    at 0s valve Hekla 100%
+    at 0s sync Geysir
+    at 0s sync Hekla
+    at 10s open Hekla
+    at 10s end
+    """)
+  expect picture.contains("    0° 100% 10000 W\n")
+}
+
 test "a machine that has only just left the grid is ready to close" {
   expect last_picture("{pair}\nat 14s open Hekla\nat 14s end").contains("open: ready to close\n")
 }
