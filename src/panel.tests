@@ -1,4 +1,4 @@
-import ./generator { Percent }
+import ./generator { Percent, Rating }
 import ./script
 import ./show { Show }
 
@@ -184,6 +184,26 @@ test "a large machine's watts don't run into its valve" {
     at 10s end
     """)
   expect picture.contains("    0° 100% 10000 W\n")
+}
+
+type Load = Int where 0 <= it <= 150
+type Swing = Int where -90 <= it <= 90
+
+test "a generator's figures stay apart and within 80 columns, at any size and load" (
+  rating: Rating,
+  valve: Percent,
+  load: Load,
+  swing: Swing,
+) {
+  steady = Generator { name: "Geysir", rating: 10_000, speed: rated_speed, switch: :closed }
+  machine = Generator { ..steady, rating, valve, phase: grid.degrees(swing) }
+  panel = Panel { name_width: 8, reading: grid.survey([steady, machine]), strain: 0 }
+  row = panel.generator_row(machine, (10_000 + rating) * load / 100)
+  expect row.words().list() is ["Geysir", _, "50.00", "Hz", _, angle, opening, watts, "W"]
+    and angle.trim_suffix("°").to_int() is not none
+    and opening == "{valve}%"
+    and watts.to_int() is not none
+  expect row.char_count() <= 80
 }
 
 test "a machine that has only just left the grid is ready to close" {
