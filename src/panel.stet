@@ -90,9 +90,7 @@ fn speed_dial(speed: Speed) -> Text {
 }
 
 // The middle cell is the 10° on either side within which a switch may close.
-fn phase_dial(angle: Int) -> Text {
-  "{dial(angle, turn / 18, 9)}{"{nearest(angle * 360, turn)}°".pad_start(6)}"
-}
+fn phase_dial(angle: Int) -> Text { dial(angle, turn / 18, 9) }
 
 fn nearest(numerator: Int, denominator: Int) -> Int {
   (numerator + denominator / 2).floor_div(denominator)
@@ -104,15 +102,19 @@ fn Panel.grid_row(self, demand: Size) -> Text {
 }
 
 fn Panel.generator_row(self, machine: Generator, demand: Size) -> Text {
-  phase = @reading.map(live => phase_dial(Difference.of(machine, live).angle)) else " ".repeat(25)
+  angle = @reading.map(live => Difference.of(machine, live).angle)
+  phase = angle.map(ahead => phase_dial(ahead)) else " ".repeat(19)
+  degrees = angle.map(ahead => "{nearest(ahead * 360, turn)}°") else ""
   gives = if machine.switch == :closed and @reading is some(live) {
     "{nearest((live.lamp_torque(demand) + live.pull(machine)) * machine.rating, full_steam)} W"
   } else {
     "-"
   }
 
-  valve = "{machine.valve}%"
-  @row(machine.name, "{speed_dial(machine.speed)}  {phase}{valve.pad_start(6)}{gives.pad_start(7)}")
+  // A figure that's too wide for its column takes spare room from those on its left.
+  output = "{machine.valve}% {gives.pad_start(6)}"
+  figures = "{degrees} {output.pad_start(12)}"
+  @row(machine.name, "{speed_dial(machine.speed)}  {phase} {figures.pad_start(18)}")
 }
 
 // Says what keeps a generator off the grid, and which valve setting would help it to join.
