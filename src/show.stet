@@ -2,6 +2,7 @@
 import ./grid { survey }
 import ./script { Cue, Script, is_timely }
 import ./station { Entry, Station, has_same_switches, is_logged, is_obeyed, is_settled }
+import ./town { Town }
 
 pub type Interval = Size where it >= 1
 
@@ -56,6 +57,7 @@ pub fn Show.next(edit self) -> Beat? {
 
   // Each order is obeyed once, in its turn and at its tick, and before that tick's relays.
   claim @cues == old @cues, @end == old @end
+  claim Station.obey.calls.size == @next_cue - old @next_cue
   claim if @next_cue == old @next_cue {
     @cues.get(@next_cue) is none or @station.tick < @cues[@next_cue].tick
   } else {
@@ -65,6 +67,9 @@ pub fn Show.next(edit self) -> Beat? {
       and entry.tick == cue.tick
       and is_obeyed(@station, cue.order, entry.event)
   }
+
+  // The town's time passes with the clock and in no other way, so a district's 2 s are real ones.
+  claim Town.step.calls.size == @station.tick - old @station.tick
 
   // Only the last frame ends the show.
   claim if old @next_frame is not none and @next_frame is none { result is some(:frame) }
