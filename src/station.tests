@@ -130,6 +130,21 @@ test "a generator that the other has to drive is tripped, and the town stays con
     == [Entry { tick: 62_000, event: :generator_tripped(1, :motored) }]
 }
 
+test "any one of many generators is tripped after two seconds of being driven" {
+  starved = each(0..8)
+  var station = Station.new(List.filled(8, Generator { name: "G", rating: 30 }), [])
+  for index in 0..8 {
+    for order in [Order.valve(index, 100), :sync(index)] { _ = station.obey(order) }
+  }
+
+  _ = station.entries_until(10_000)
+  _ = station.obey(:valve(starved, 0))
+
+  // It takes a tenth of a second for enough of the steam to leave its pipe.
+  expect station.entries_until(20_000)
+    == [Entry { tick: 12_100, event: :generator_tripped(starved, :motored) }]
+}
+
 test "a break in being driven starts the two seconds again" {
   (pause, resume) = each((Order.valve(1, 10), Order.valve(1, 0)), (Order.open(1), Order.close(1)))
   var station = idling_pair()
