@@ -11,6 +11,13 @@ SPEC.md is a brief, so these are decisions that the owner may want to change.
   rotors have slowed below 48.5 Hz. A brief shortage is ridden out on the rotors' momentum. A dead
   grid, or a load above 150% of the connected generators' ratings, trips at once.
 - **Do districts come back?** The brief doesn't say. They do, by themselves, most important first.
+- **Should a starved generator leave the grid sooner?** While it's connected, its friction counts
+  against the supply. Shut the valve of a 1,000 W machine beside a healthy 50 W one, and a 7 W
+  district trips before the large machine does. A 10,000 W one never counts as driven, and both
+  stall. Tripping a starved machine before any district would keep the town lit, but would change
+  rules 3 and 8.
+- **Should `--watch` take over the terminal?** It doesn't, so Ctrl-C leaves nothing to restore. But
+  pressing Enter or narrowing the window leaves scraps of an old panel among the log's lines.
 - **Are there limits?** The brief gives none. A rating stops at 10,000 W and a station at 10,000
   generators, so that the grid's sums fit in 64 bits. A district stops at 10,000 houses, since each
   is stored and drawn.

@@ -93,10 +93,10 @@ These hold for every script that's accepted, unless a check at run time stops th
   districts. One comes back just when there has been enough supply for it, at 49 Hz or more, for 2 s
   in a row.
 - **Generators.** One trips only below 40 Hz, or after being driven for 2 s in a row with its valve
-  under 10%, and the clock never moves on while one still has to. That count is proved for each
-  tick, order and relay. That the loop around them leaves it alone is only tested.
+  under 10%, and the clock never moves on while one still has to. What each tick, order and relay
+  does to that count and to a valve is proved. That nothing else changes them is only tested.
 - **Orders.** Each order that was read is obeyed once, at its tick and before that tick's relays.
-  Looking up its name, and keeping one tick's orders as they were written, are only tested.
+  Reading its line, and keeping one tick's orders as they were written, are only tested.
 - **The log.** Every switch that moves, and every district that's connected or cut off, gives one
   entry with that tick, up to and including the last tick. A trip carries its true cause and figures,
   and a closing or a refusal its true speed and phase. Without `--watch`, each entry is printed once,
@@ -112,6 +112,7 @@ These hold for every script that's accepted, unless a check at run time stops th
 - That the log is the same however often the dials are drawn, and which relay goes first within a
   tick. Generated scripts are compared with a plain station in src/model.tests.
 - Reading scripts and options, how houses choose, the wording, the panel and `--watch`.
+- That following the panel's advice gets a generator onto a steady grid.
 - That a run ends, and doesn't fail one of the checks below.
 
 ## What's checked at run time
