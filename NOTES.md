@@ -1,26 +1,7 @@
 # Notes
 
 ## Open questions
-SPEC.md is a brief, so these are decisions that the owner may want to change.
-
-- **How close is "close enough"?** Within 0.2 Hz and 10° of the grid. A dead grid has no speed or
-  phase to match, so the first generator only has to turn at 49 to 51 Hz.
-- **Which way does priority run?** Priority 1 matters most, and goes dark last. A tie would state no
-  order, so a script that has one is refused.
-- **When does supply "fall short"?** When the lamps want more than the valves can give, and the
-  rotors have slowed below 48.5 Hz. A brief shortage is ridden out on the rotors' momentum. A dead
-  grid, or a load above 150% of the connected generators' ratings, trips at once.
-- **Do districts come back?** The brief doesn't say. They do, by themselves, most important first.
-- **Should a starved generator leave the grid sooner?** While it's connected, its friction counts
-  against the supply. Shut the valve of a 1,000 W machine beside a healthy 50 W one, and a 7 W
-  district trips before the large machine does. A 10,000 W one never counts as driven, and both
-  stall. Tripping a starved machine before any district would keep the town lit, but would change
-  rules 3 and 8.
-- **Should `--watch` take over the terminal?** It doesn't, so Ctrl-C leaves nothing to restore. But
-  pressing Enter or narrowing the window leaves scraps of an old panel among the log's lines.
-- **Are there limits?** The brief gives none. A rating stops at 10,000 W and a station at 10,000
-  generators, so that the grid's sums fit in 64 bits. A district stops at 10,000 houses, since each
-  is stored and drawn.
+None. The owner has settled the earlier ones, and they're among the rules below.
 
 ## Rules that must always hold
 1. A generator's switch never closes unless its speed and phase are close to the grid's, and it isn't
@@ -30,15 +11,40 @@ SPEC.md is a brief, so these are decisions that the owner may want to change.
    shortage that has slowed the grid never outlasts its tick.
 4. Every trip is logged once, with the tick at which it happened and its true cause.
 5. Connected machines pull each other into step, and the pull makes no power of its own.
-6. The inner loop never allocates.
-7. The same script and seed always give the same log, however often the dials are drawn.
+6. Running the station never allocates, with or without `when` and `once` lines.
+7. The same script and seed always give the same log, answers included, however often the dials are
+   drawn.
 8. A generator trips when it's below 40 Hz, or has been driven for 2 s in a row with its valve under
    10%, and at no other time.
-9. Every order is obeyed once, at its tick.
+9. Every `at` order is obeyed once, at its tick, unless an answered `end` has made an earlier tick
+   the last.
+10. An answer is given exactly once, at the tick that it's due, and never without its event. One
+    that's due after the last tick is dropped silently.
+11. An answer does just what an `at` order would. Writing a run's answers as `at` lines gives the same
+    log, apart from the `WHEN` lines and `the run ends`.
 
 ## Other rules that a user would notice
-- Within a tick, orders go first, then generators trip, then waiting ones join, and then districts
-  trip or reconnect. So a waiting generator can take over a grid that dies, with no blackout.
+- Close enough to join is within 0.2 Hz and 10° of the grid. A dead grid has no speed or phase to
+  match, so the first generator only has to turn at 49 to 51 Hz.
+- Priority 1 matters most, and goes dark last. A script that has a tie is refused.
+- Supply falls short when the lamps want more than the valves can give, and the rotors have slowed
+  below 48.5 Hz. A dead grid, or a load above 150% of the connected ratings, trips at once.
+- Districts come back by themselves, most important first.
+- A starved generator leaves the grid only by rule 8, and until then its friction counts against the
+  supply. Shut the valve of a 1,000 W machine beside a healthy 50 W one, and a 7 W district trips
+  before the large machine does. A 10,000 W one never counts as driven, and both stall.
+- A rating stops at 10,000 W, a station at 10,000 generators and a district at 10,000 houses. There's
+  no limit on `when` and `once` lines.
+- Within a tick, `at` orders go first, and then answers in the order of their lines. Then generators
+  trip, waiting ones join, and districts trip or reconnect. So a waiting generator can take over a
+  grid that dies, with no blackout. Speeds are read last.
+- A line ignores events from its own event until its order is given. So on that tick it misses what
+  `at` orders and earlier lines cause, and hears what its own order, later lines and relays cause.
+- A speed crosses when it's strictly beyond the figure, unrounded, and wasn't on the tick before. One
+  that crossed while its line was ignoring events has to come back and cross again.
+- The grid crosses only if it's live at both readings, whichever machines carry it. `the grid` has
+  only a speed, so `the grid joins` and `the grid trips` are mistakes.
+- Every answered `end` on the last tick is logged, even if the run would have ended there anyway.
 - The priority order is strict. A district with no lamps on still trips in its turn, and a small one
   stays dark behind a more important one that the supply can't carry.
 - Several districts can trip on one tick, each with its own line, until the rest can be carried.
@@ -54,6 +60,9 @@ SPEC.md is a brief, so these are decisions that the owner may want to change.
   go on choosing while they're dark. Their choices depend on the seed and the district's priority.
 - Figures are rounded to the nearest, but one that has broken a limit is never printed as the limit.
 - A name is one word without `#` or control characters. Case matters, and no two things share a name.
-- A script needs a generator, but no district. An order after the end is a mistake.
+  No name is reserved.
+- A script needs a generator, but no district. An `at` order after `at TIME end` is a mistake.
 - The dials are also drawn at the end. `--watch` ignores `--dials`, draws 20 times a second, and cuts
   the panel to the window's size.
+- `--watch` doesn't take over the terminal, so Ctrl-C leaves nothing to restore. Pressing Enter or
+  narrowing the window leaves scraps of an old panel among the log's lines.
