@@ -30,21 +30,28 @@ fn read_script(file: cli.FileOrDash) -> Script {
 fn print_show(take show: Show, has_dials: Bool) {
   // The show is played to its end, and each entry is printed once, before the show goes on.
   claim last Show.next returned none
-  claim before wording.log_line(entry, _) { last Show.next returned some(:entry(entry)) }
+  claim before wording.log_line(entry, _) { last Show.next returned some(:entry(entry, _)) }
   claim before Console.print(text) {
-    last Show.next returned some(:frame) or (last wording.log_line returned line and line == text)
+    last Show.next returned some(:frame)
+      or (last wording.log_line returned line and line == text)
+      or (last wording.why_line returned why and why == text)
   }
 
   claim before Show.next(_) {
-    entries = Show.next.calls.count(call => call.result is some(some(:entry(_))))
+    entries = Show.next.calls.count(call => call.result is some(some(:entry(_, _))))
+    answers = Show.next.calls.count(call => call.result is some(some(:entry(_, some(_)))))
     frames = Show.next.calls.count(call => call.result is some(some(:frame)))
     wording.log_line.calls.size == entries
-      and Console.print.calls.size == entries + if has_dials { frames } else { 0 }
+      and wording.why_line.calls.size == answers
+      and Console.print.calls.size == entries + answers + if has_dials { frames } else { 0 }
   }
 
   while show.next() is some(beat) {
     match beat {
-      :entry(entry) => Console.print(wording.log_line(entry, show.station))
+      :entry(entry, why) => {
+        if why is some(answer) { Console.print(wording.why_line(answer, show.rulebook.rules)) }
+        Console.print(wording.log_line(entry, show.station))
+      }
       :frame => if has_dials { Console.print("\n{panel.draw(show.station).join("\n")}\n") }
     }
   }

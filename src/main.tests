@@ -235,3 +235,48 @@ test "the example tells the story that its comments promise" with scenarios {
     expect run_command("- --log-only --seed 2", input: evening).stdout != log.join("\n") + "\n"
   })
 }
+
+fn expect_log(input: Str, log: Str) {
+  with_tool(() => {
+    expect run_command("- --log-only", input: input) == CommandResult { stdout: "{log}\n" }
+  })
+}
+
+test "a line ignores events until its order is given, and a late answer is dropped" with scenarios {
+  expect_log(
+    """
+      generator A 30W
+      when A joins then after 2s valve A 50%
+      once A joins then after 2s valve A 60%
+      when A joins then after 5s valve A 70%
+      when A joins then after 5.001s valve A 80%
+      at 0s valve A 100%
+      at 5s close A
+      at 5.5s open A
+      at 6s close A
+      at 6.5s open A
+      at 7s close A
+      at 7.5s open A
+      at 8s close A
+      at 10s end
+      """,
+    """
+      tick 0      A: valve set to 100%
+      tick 5000   A: switch closed, and the grid is live
+      tick 5500   A: switch open
+      tick 6000   REFUSED A: at 51.73 Hz, and a dead grid needs 49 to 51 Hz
+      tick 6500   A: switch open
+      tick 7000   A: switch closed, and the grid is live
+      tick 7000   WHEN A joins (line 2, tick 5000)
+      tick 7000   A: valve set to 50%
+      tick 7000   WHEN A joins (line 3, tick 5000)
+      tick 7000   A: valve set to 60%
+      tick 7500   A: switch open
+      tick 8000   A: switch closed, and the grid is live
+      tick 10000  WHEN A joins (line 2, tick 8000)
+      tick 10000  A: valve set to 50%
+      tick 10000  WHEN A joins (line 4, tick 5000)
+      tick 10000  A: valve set to 70%
+      """,
+  )
+}

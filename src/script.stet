@@ -3,6 +3,7 @@ import random
 import ./district { District, Houses, max_houses }
 import ./generator { Generator, Percent, max_rating }
 import ./grid { max_generators }
+import ./rulebook { Delay, Rule, Subject, Trigger }
 import ./station { Order, Station }
 
 pub data DistrictPlan { name: Text, houses: Houses, priority: Int }
@@ -12,7 +13,8 @@ pub data Cue { tick: Size, order: Order }
 pub type Script {
   pub readonly generators: List<Generator>,
   pub readonly districts: List<DistrictPlan>,
-  pub readonly cues: List<Cue>,  // In order of time, and then as they were written.
+  pub readonly cues: List<Cue>,    // In order of time, and then as they were written.
+  pub readonly rules: List<Rule>,  // As they were written.
   pub readonly end: Size,
 }
   claim is_ranked(@districts)
@@ -56,15 +58,19 @@ pub fn Script.station(self, seed: Int) -> Station {
 pub fn parse(text: Str) -> Script {
   // Orders are read last, since they name districts by their places in the priority order.
   var cast = Cast {}
-  each_statement(text, words => if words[0] != "at" { cast.declare(words) })
+  each_statement(text, (_, words) => if words[0] != "at" and not is_rule(words) {
+    cast.declare(words)
+  })
+
   if cast.generators.is_empty() { fail Mistake { line: none, message: "there's no generator" } }
   cast.rank_districts()
 
   end = find_end(text)
-  var cues = List<Cue>()
-  each_statement(text, words => {
+  var cues = List<Cue>(), rules = List<Rule>()
+  each_statement(text, (line, words) => {
     invariant every cue in cues { cue.tick <= end }
 
+    if is_rule(words) { rules.push(cast.rule(line, words)) }
     if words[0] != "at" or words is [_, _, "end"] { return }
     ["at", time, _, ..] = words else fail expected("at TIME ORDER")
     tick = parse_time(time)
@@ -73,21 +79,23 @@ pub fn parse(text: Str) -> Script {
   })
 
   cues.sort_by(cue => cue.tick)
-  Script { generators: cast.generators, districts: cast.districts, cues, end }
+  Script { generators: cast.generators, districts: cast.districts, cues, rules, end }
 }
 
-// Passes on the words of each line that has any, and adds the line's number to a failure.
-fn each_statement(text: Str, handle: fn([Str]) fails Invalid) {
+fn is_rule(words: [Str]) -> Bool { words is ["when" | "once", ..] }
+
+// Passes on the number and words of each line that has any, and adds that number to a failure.
+fn each_statement(text: Str, handle: fn(Size, [Str]) fails Invalid) {
   for index, line in text.trim_prefix("\u{feff}").lines() {
     words = line.cut('#').0.words().list()
     if words.is_empty() { continue }
-    handle(words) catch e { fail Mistake { line: index + 1, message: e.message } }
+    handle(index + 1, words) catch e { fail Mistake { line: index + 1, message: e.message } }
   }
 }
 
 fn find_end(text: Str) -> Size {
   var end: Size? = none
-  each_statement(text, words => {
+  each_statement(text, (_, words) => {
     ["at", time, "end"] = words else return
     if end is not none { fail Invalid { message: "there's already an end" } }
     end = parse_time(time)
@@ -117,7 +125,7 @@ fn Cast.declare(edit self, words: [Str]) {
     ["district", name, houses, "houses" | "house", "priority", priority] =>
       @add_district(name, houses, priority)
     ["district", ..] => fail expected("district NAME 12 houses priority 1")
-    else => fail Invalid { message: "a line begins with generator, district or at" }
+    else => fail Invalid { message: "a line begins with generator, district, at, when or once" }
   }
 }
 
@@ -172,6 +180,40 @@ fn Cast.rank_districts(edit self) {
   for place, plan in @districts { @district_places[plan.name] = place }
 }
 
+fn Cast.rule(self, line: Size, words: [Str]) -> Rule {
+  (event, reply) = split_at_then(words[1..]) else fail expected("{words[0]} EVENT then ORDER")
+  trigger = @trigger(event)
+  (delay, order) = match reply {
+    ["after", time, ..] => (parse_delay(time), @order(reply[2..]))
+    else => (Delay(1), @order(reply))
+  }
+
+  Rule { line, words: event.join(" "), trigger, delay, order, is_once: words[0] == "once" }
+}
+
+// An event begins with a name, which may itself be `then`.
+fn split_at_then(words: [Str]) -> ([Str], [Str])? {
+  for at in 1..words.size {
+    if words[at] == "then" { return (words[..at], words[at + 1..]) }
+  }
+
+  none
+}
+
+fn Cast.trigger(self, words: [Str]) -> Trigger {
+  match words {
+    [name, "joins"] => :joins(@subject(name))
+    [name, "trips"] => :trips(@subject(name))
+    else => fail Invalid { message: "an event is NAME joins or NAME trips" }
+  }
+}
+
+fn Cast.subject(self, name: Str) -> Subject {
+  if @generator_places.get(name) is some(place) { return :generator(place) }
+  if @district_places.get(name) is some(place) { return :district(place) }
+  fail Invalid { message: "no generator or district is named {name}" }
+}
+
 fn Cast.order(self, words: [Str]) -> Order {
   match words {
     ["valve", name, opening] => :valve(@generator(name), parse_percent(opening))
@@ -203,6 +245,10 @@ pub fn ticks_of(word: Str) -> Size? {
 
 fn parse_time(word: Str) -> Size {
   ticks_of(word) else fail misread(word, "a time such as 5s or 1.25s, in whole milliseconds")
+}
+
+fn parse_delay(word: Str) -> Delay {
+  Delay.of(parse_time(word)) else fail misread(word, "a delay of at least 0.001s")
 }
 
 fn parse_percent(word: Str) -> Percent {

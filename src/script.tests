@@ -27,6 +27,7 @@ test "districts are sorted by priority, and orders by time" {
       Cue { tick: 9000, order: :lamps(1, 100) },
       Cue { tick: 10_000, order: :open(0) },
     ],
+    rules: [],
     end: 10_000,
   }
 }
@@ -80,7 +81,7 @@ fn mistake_in(line: Str) -> Text {
 }
 
 test mistake_in {
-  "turbine Katla 5W"                   => "a line begins with generator, district or at"
+  "turbine Katla 5W"                   => "a line begins with generator, district, at, when or once"
   "generator Katla"                    => "expected `generator NAME 60W`"
   "generator Katla 0W"                 => "0W isn't a rating from 1W to 10000W"
   "generator Katla 10001W"             => "10001W isn't a rating from 1W to 10000W"
@@ -101,7 +102,54 @@ test mistake_in {
   "at 5s end"                          => "there's already an end"
 }
 
+fn rule_in(line: Str) -> Rule { parse("{sample}\n{line}").rules[0] }
+
+test "a rule keeps its line's number and its event's words" {
+  expect rule_in("when  Hekla\ttrips then sync Geysir  # the standby") == Rule {
+    line: 13,
+    words: "Hekla trips",
+    trigger: :trips(:generator(1)),
+    delay: 1,
+    order: :sync(0),
+    is_once: false,
+  }
+
+  expect rule_in("once Höfn joins then after 20.5s lamps Hospital 5%") == Rule {
+    line: 13,
+    words: "Höfn joins",
+    trigger: :joins(:district(1)),
+    delay: 20_500,
+    order: :lamps(0, 5),
+    is_once: true,
+  }
+}
+
+test "no name is reserved" {
+  name = each("grid", "the", "then", "when", "once", "after", "joins", "rises", "end", "at")
+  plan = parse("when {name} joins then after 1s open {name}\ngenerator {name} 1W\nat 0s end")
+  expect plan.rules is [Rule { trigger: :joins(:generator(0)), delay: 1000, order: :open(0), .. }]
+}
+
+fn mistake_in_rule(rest: Str) -> Text { mistake_in("when {rest}") }
+
+test mistake_in_rule {
+  ""                                         => "expected `when EVENT then ORDER`"
+  "Hekla joins open Hekla"                   => "expected `when EVENT then ORDER`"
+  "Katla joins then open Hekla"              => "no generator or district is named Katla"
+  "Hekla joins then open Höfn"               => "no generator is named Höfn"
+  "Hekla joins then after 0s open Hekla"     => "0s isn't a delay of at least 0.001s"
+  "Hekla joins then after 0.001s open Hekla" => "none"
+  "Hekla joins then after 2 open Hekla"      => "2 isn't a time such as 5s or 1.25s, in whole milliseconds"
+}
+
+test "an unknown event lists the known ones" {
+  event = each("Hekla", "Hekla opens", "Hekla joins now", "the grid joins", "the grid trips")
+  expect mistake_in_rule("{event} then open Hekla").starts_with("an event is NAME joins")
+}
+
 test "an unknown order lists the known ones" {
+  reply = each("", "kick Hekla", "after", "after 1s", "after 1s after 1s open Hekla")
+  expect mistake_in_rule("Hekla joins then {reply}") == mistake_in("at 5s kick Hekla")
   expect mistake_in("at 5s kick Hekla").starts_with("an order is valve NAME 50%, close NAME")
 }
 

@@ -1,16 +1,20 @@
 // Plays a script from start to end, as a series of log entries and moments to draw the dials.
+import ./agenda { Answer }
 import ./grid { survey }
+import ./rulebook { Rulebook }
 import ./script { Cue, Script, is_timely }
 import ./station { Entry, Station, has_same_switches, is_logged, is_obeyed, is_settled }
 import ./town { Town }
 
 pub type Interval = Size where it >= 1
 
+// An entry comes with the answer that gave its order, if one did.
 // At a frame, that tick's orders and relays have all acted. The last beat is a frame at the end.
-pub type Beat = entry(Entry) | frame
+pub type Beat = entry(Entry, Answer?) | frame
 
 pub type Show {
   pub readonly station: Station,
+  pub readonly rulebook: Rulebook,
   cues: List<Cue>,
   next_cue: Size = 0,
   end: Size,
@@ -36,6 +40,7 @@ pub fn Show.new(plan: Script, seed: Int, frame_ticks: Interval) -> Show {
 
   Show {
     station: plan.station(seed),
+    rulebook: Rulebook.new(plan.rules),
     cues: plan.cues,
     end: plan.end,
     frame_ticks,
@@ -49,7 +54,7 @@ pub fn Show.next(edit self) -> Beat? {
 
   // No switch moves without an entry, and no frame is drawn while a relay has yet to act.
   claim match result {
-    some(:entry(entry)) => is_logged(old @station, @station, entry)
+    some(:entry(entry, _)) => is_logged(old @station, @station, entry)
     some(:frame) => has_same_switches(old @station, @station)
       and is_settled(@station, survey(@station.generators))
     none => identical(self, old self) and @next_frame is none
@@ -57,13 +62,14 @@ pub fn Show.next(edit self) -> Beat? {
 
   // Each order is obeyed once, in its turn and at its tick, and before that tick's relays.
   claim @cues == old @cues, @end == old @end
-  claim Station.obey.calls.size == @next_cue - old @next_cue
+  claim Station.obey.calls.size
+    == @next_cue - old @next_cue + Int(result is some(:entry(_, some(_))))
   claim if @next_cue == old @next_cue {
     @cues.get(@next_cue) is none or @station.tick < @cues[@next_cue].tick
   } else {
     cue = @cues[old @next_cue]
     @next_cue == old @next_cue + 1
-      and result is some(:entry(entry))
+      and result is some(:entry(entry, none))
       and entry.tick == cue.tick
       and is_obeyed(@station, cue.order, entry.event)
   }
@@ -82,17 +88,31 @@ pub fn Show.next(edit self) -> Beat? {
     if @cues.get(@next_cue) is some(cue) {
       if cue.tick == @station.tick {
         @next_cue += 1
-        return :entry(@station.obey(cue.order))
+        return @report(@station.obey(cue.order))
       }
 
       stop = min(stop, cue.tick)
     }
 
+    if @rulebook.next_answer() is some(answer) {
+      if answer.due == @station.tick {
+        return @report(@station.obey(@rulebook.give(answer)), answer)
+      }
+
+      stop = min(stop, answer.due)
+    }
+
     if @station.tick == frame { break }
-    if @station.run_until(stop) is some(entry) { return :entry(entry) }
+    if @station.run_until(stop) is some(entry) { return @report(entry) }
   }
 
-  if @station.settle() is some(entry) { return :entry(entry) }
+  if @station.settle() is some(entry) { return @report(entry) }
   @next_frame = if frame == @end { none } else { min(frame + @frame_ticks, @end) }
   :frame
+}
+
+// Every entry leaves this way, so the rules hear just what the log says.
+fn Show.report(edit self, entry: Entry, answer: Answer? = none) -> Beat {
+  @rulebook.hear(entry)
+  :entry(entry, answer)
 }

@@ -24,7 +24,7 @@ fn play(text: Str, seed: Int, frame_ticks: Interval) -> (List<Entry>, List<Int>)
   var entries = List<Entry>(), frames = List<Int>()
   while show.next() is some(beat) {
     match beat {
-      :entry(entry) => entries.push(entry)
+      :entry(entry, _) => entries.push(entry)
       :frame => frames.push(show.station.tick)
     }
   }
@@ -203,4 +203,34 @@ test trips {
   [(0, :open(0)), (0, :open(1))]                            => "D0 overload, D2 overload, D1 slowed"
   [(0, :open(0)), (0, :open(1)), (0, :open(2))]             => "D0 dead, D2 dead, D1 dead"
   [(0, :valve(0, 0)), (0, :valve(1, 0)), (0, :valve(2, 0))] => "D0 slowed, D2 slowed, D1 slowed, G0 stalled, G1 stalled, G2 stalled"
+}
+
+// Returns the tick, the event's tick and the line of each answer. The rules start at line 1.
+fn answers_to(rules: Str, rest: Str) -> List<(Int, Int, Int)> {
+  var show = Show.new(script.parse("{rules}\n{rest}"), 1, each(1, 1000, 99_000))
+  var answers = List<(Int, Int, Int)>()
+  while show.next() is some(beat) {
+    :entry(entry, some(answer)) = beat else continue
+    answers.push((entry.tick, answer.event_tick, show.rulebook.rules[answer.rule].line))
+  }
+
+  answers
+}
+
+const lone = "generator A 30W\nat 0s valve A 100%\nat 5s close A\nat 5.003s end"
+
+test "a line hears what its own order causes, and misses what an earlier line's does" {
+  rules = "when A joins then open A\nwhen A joins then close A\nwhen A joins then valve A 99%"
+  answers = answers_to(rules, lone)
+  expect answers.filter(answer => answer.2 == 2).map(answer => answer.1) == [5000, 5001, 5002]
+  expect answers.filter(answer => answer.2 == 3).map(answer => answer.1) == [5000, 5002]
+}
+
+test "opening isn't a trip, and a switch that's already closed doesn't join" {
+  rules = "when A trips then sync A\nwhen A joins then close A\nat 5.002s open A"
+  expect answers_to(rules, lone) == [(5001, 5000, 2)]
+}
+
+test "the longest delay is never due" {
+  expect answers_to("when A joins then after 72057594037927.936s open A", lone) == []
 }

@@ -19,7 +19,10 @@ pub fn play(take show: Show) {
   start = Clock.monotonic()
   while show.next() is some(beat) {
     match beat {
-      :entry(entry) => news.push(wording.log_line(entry, show.station))
+      :entry(entry, why) => {
+        if why is some(answer) { news.push(wording.why_line(answer, show.rulebook.rules)) }
+        news.push(wording.log_line(entry, show.station))
+      }
       :frame => {
         // Each frame is timed from the start, so that slow drawing doesn't add up.
         early_by = start + Duration.from_ms(show.station.tick) - Clock.monotonic()

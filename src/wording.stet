@@ -1,6 +1,8 @@
 // Puts the station's events and figures into a visitor's words.
+import ./agenda { Answer }
 import ./generator { Fault, rated_speed }
 import ./rotor { ticks_per_second, turn }
+import ./rulebook { Rule }
 import ./station { Entry, Station }
 import ./sync { Difference, Mismatch }
 import ./town { Hold, Shortage }
@@ -100,5 +102,13 @@ pub fn log_line(entry: Entry, station: Station) -> Text {
     :district_connected(index) => "{districts[index].name}: connected"
   }
 
-  "tick {"{entry.tick}".pad_end(6)} {what}"
+  at_tick(entry.tick, what)
 }
+
+// Returns the line of the log that says why an answer came.
+pub fn why_line(answer: Answer, rules: [Rule]) -> Text {
+  rule = rules[answer.rule]
+  at_tick(answer.due, "WHEN {rule.words} (line {rule.line}, tick {answer.event_tick})")
+}
+
+fn at_tick(tick: Int, what: Str) -> Text { "tick {"{tick}".pad_end(6)} {what}" }
