@@ -280,3 +280,101 @@ test "a line ignores events until its order is given, and a late answer is dropp
       """,
   )
 }
+
+test "a tick's orders go first, then its answers by line, and then its relays" with scenarios {
+  expect_log(
+    """
+      generator A 30W
+      district D 10 houses priority 1
+      when D trips then close A
+      when D joins then after 1.182s open A
+      when  D   joins then after 1.182s valve A 90%  # after the open
+      when A trips then end
+      once A joins then lamps D 100%
+      at 0s lamps D 100%
+      at 0s valve A 100%
+      at 0s sync A
+      at 8s valve A 80%
+      at 11s end
+      """,
+    """
+      tick 0      D: 100% of houses want light
+      tick 0      A: valve set to 100%
+      tick 0      A: waiting to match the grid
+      tick 4818   A: switch closed, and the grid is live
+      tick 4819   WHEN A joins (line 7, tick 4818)
+      tick 4819   D: 100% of houses want light
+      tick 6818   D: connected
+      tick 8000   A: valve set to 80%
+      tick 8000   WHEN D joins (line 4, tick 6818)
+      tick 8000   A: switch open
+      tick 8000   WHEN D joins (line 5, tick 6818)
+      tick 8000   A: valve set to 90%
+      tick 8000   TRIP D: no generator on the grid
+      tick 8001   WHEN D trips (line 3, tick 8000)
+      tick 8001   A: switch closed, and the grid is live
+      tick 10001  D: connected
+      """,
+  )
+}
+
+const cut_short = """
+  generator A 30W
+  district Hospital 10 houses priority 1
+  district Harbour 10 houses priority 2
+  when Harbour joins then after 1s end
+  when Harbour joins then after 1s open A
+  when Hospital trips then close A
+  at 0s lamps Hospital 100%
+  at 0s lamps Harbour 100%
+  at 0s valve A 100%
+  at 0s sync A
+  at 20s valve A 50%
+  at 60s end
+  """
+
+const cut_short_output = """
+  tick 0      Hospital: 100% of houses want light
+  tick 0      Harbour: 100% of houses want light
+  tick 0      A: valve set to 100%
+  tick 0      A: waiting to match the grid
+  tick 4818   A: switch closed, and the grid is live
+  tick 6818   Hospital: connected
+  tick 8818   Harbour: connected
+  tick 9818   WHEN Harbour joins (line 4, tick 8818)
+  tick 9818   the run ends
+  tick 9818   WHEN Harbour joins (line 5, tick 8818)
+  tick 9818   A: switch open
+  tick 9818   TRIP Harbour: no generator on the grid
+  tick 9818   TRIP Hospital: no generator on the grid
+
+  ── 9.818 s ─────────────────────────────────────────────────────────────────────
+            48        50        52          behind   0    ahead       valve  gives
+  Grid      dead
+  A         ├───────●─┼─────────┤ 49.51 Hz                             100%      -
+            open: ready to close
+
+  Hospital  _ _ _ _ _ _ _ _ _ _                                                  -
+            dark: no generator on the grid
+  Harbour   _ _ _ _ _ _ _ _ _ _                                                  -
+            dark: no generator on the grid
+
+
+  """
+
+test "an answered end lets its tick finish, and draws the dials" with scenarios {
+  with_tool(() => {
+    expect run_command("-", input: cut_short) == CommandResult { stdout: cut_short_output }
+  })
+}
+
+test "watching shows the answers, and stops at an answered end" with scenarios {
+  with_tool(() => {
+    write_file("cut", cut_short)
+    process = start_command("cut --watch", has_terminal: true)
+    expect process.wait_for_exit(9.8s) is none
+    expect process.wait_for_exit(40ms) == 0
+    expect screen_lines(process, 80, 40).join("\n")
+      == cut_short_output.trim_end().replace("\n\n──", "\n──")
+  })
+}

@@ -18,12 +18,12 @@ pub type Script {
   pub readonly end: Size,
 }
   claim is_ranked(@districts)
-  claim is_timely(@cues, @end)
+  claim is_timely(@cues), every cue in @cues { cue.tick <= @end }
   claim every machine in @generators { machine.switch == :open and machine.motored_for == 0 }
 
-pub spec fn is_timely(cues: [Cue], end: Int) -> Bool {
+pub spec fn is_timely(cues: [Cue]) -> Bool {
   every j in 0..cues.size {
-    cues[j].tick <= end and every i in 0..j { cues[i].tick <= cues[j].tick }
+    every i in 0..j { cues[i].tick <= cues[j].tick }
   }
 }
 
@@ -221,6 +221,7 @@ fn Cast.order(self, words: [Str]) -> Order {
     ["sync", name] => :sync(@generator(name))
     ["open", name] => :open(@generator(name))
     ["lamps", name, chance] => :lamps(@district(name), parse_percent(chance))
+    ["end"] => :end
     else => fail Invalid {
       message: "an order is valve NAME 50%, close NAME, sync NAME, open NAME, lamps NAME 50% or end",
     }

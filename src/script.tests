@@ -154,6 +154,7 @@ test "an unknown order lists the known ones" {
 }
 
 test "a script needs a generator and an end" {
+  expect parse("generator G 1W\nwhen G joins then end") fails Mistake { line: none, .. }
   expect parse("") fails Mistake { line: none, message: "there's no generator" }
   expect parse("generator G 1W") fails Mistake {
     line: none,

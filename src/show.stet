@@ -17,11 +17,11 @@ pub type Show {
   pub readonly rulebook: Rulebook,
   cues: List<Cue>,
   next_cue: Size = 0,
-  end: Size,
+  end: Size,  // An answer may bring this forward, and leave later cues unused.
   frame_ticks: Interval,
   next_frame: Size?,  // It's none once the show is over.
 }
-  claim is_timely(@cues, @end), @next_cue <= @cues.size
+  claim is_timely(@cues), @next_cue <= @cues.size
   claim if @next_frame is some(frame) { @station.tick <= frame <= @end }
 
   // The clock never passes an order.
@@ -30,7 +30,7 @@ pub type Show {
   // The show is only over once the last tick's orders and relays have all acted.
   claim if @next_frame is none {
     @station.tick == @end
-      and @next_cue == @cues.size
+      and (every i in @next_cue..@cues.size { @cues[i].tick > @end })
       and is_settled(@station, survey(@station.generators))
   }
 
@@ -61,7 +61,7 @@ pub fn Show.next(edit self) -> Beat? {
   }
 
   // Each order is obeyed once, in its turn and at its tick, and before that tick's relays.
-  claim @cues == old @cues, @end == old @end
+  claim @cues == old @cues
   claim Station.obey.calls.size
     == @next_cue - old @next_cue + Int(result is some(:entry(_, some(_))))
   claim if @next_cue == old @next_cue {
@@ -77,7 +77,9 @@ pub fn Show.next(edit self) -> Beat? {
   // The town's time passes with the clock and in no other way, so a district's 2 s are real ones.
   claim Town.step.calls.size == @station.tick - old @station.tick
 
-  // Only the last frame ends the show.
+  // An `end` makes its tick the last, and only the last frame ends the show.
+  claim @end
+    == if result is some(:entry(Entry { event: :ended, .. }, _)) { @station.tick } else { old @end }
   claim if old @next_frame is not none and @next_frame is none { result is some(:frame) }
 
   frame = try @next_frame
@@ -111,8 +113,13 @@ pub fn Show.next(edit self) -> Beat? {
   :frame
 }
 
-// Every entry leaves this way, so the rules hear just what the log says.
+// Every entry leaves this way, so the rules and the show's end follow just what the log says.
 fn Show.report(edit self, entry: Entry, answer: Answer? = none) -> Beat {
   @rulebook.hear(entry)
+  if entry.event == :ended {
+    @end = entry.tick
+    @next_frame = entry.tick
+  }
+
   :entry(entry, answer)
 }

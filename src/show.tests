@@ -152,6 +152,7 @@ fn summary(entry: Entry, station: Station) -> Text {
     :district_tripped(index, :overload(_, _)) => "{districts[index].name} overload"
     :district_tripped(index, :slowed(_, _, _)) => "{districts[index].name} slowed"
     :district_connected(index) => "{districts[index].name} connected"
+    :ended => "ended"
   }
 
   "{entry.tick} {what}"
@@ -233,4 +234,21 @@ test "opening isn't a trip, and a switch that's already closed doesn't join" {
 
 test "the longest delay is never due" {
   expect answers_to("when A joins then after 72057594037927.936s open A", lone) == []
+}
+
+test "an answered end is the last frame, and no tick is drawn twice" {
+  script = evening + "\nwhen Geysir joins then after 1.182s end"
+  expect play(script, 1, 3000).1 == [3000, 6000]
+  expect play(script, 1, 4000).1 == [4000, 6000]
+  expect play(script, 1, 99_000).1 == [6000]
+}
+
+test "every end that's due on the last tick is given, and a later one doesn't prolong the run" {
+  rules = """
+    when A joins then after 0.003s end
+    when A joins then after 0.004s end
+    once A joins then after 0.003s end
+    """
+  expect answers_to(rules, lone.replace("5.003s", each("5.003s", "9s")))
+    == [(5003, 5000, 1), (5003, 5000, 3)]
 }

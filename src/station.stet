@@ -15,6 +15,7 @@ pub type Order =
   | sync(generator: Size)   // Close it as soon as it may be closed.
   | open(generator: Size)
   | lamps(district: Size, chance: Percent)
+  | end  // The station only logs this. It's the show that stops the clock.
 
 pub type Event =
   | valve_set(generator: Size, opening: Percent)
@@ -27,6 +28,7 @@ pub type Event =
   | generator_tripped(generator: Size, cause: Fault)
   | district_tripped(district: Size, cause: Shortage)
   | district_connected(district: Size)
+  | ended
 
 pub data Entry { tick: Size, event: Event }
 
@@ -74,6 +76,7 @@ pub fn Station.obey(edit self, order: Order) -> Entry {
       @town.set_chance(index, chance)
       :lamps_set(index, chance)
     }
+    :end => :ended
   }
 
   Entry { tick: @tick, event }
@@ -208,6 +211,7 @@ pub spec fn is_obeyed(station: Station, order: Order, event: Event) -> Bool {
     :open(index) => event == :opened(index) and generators.get(index)?.switch == :open
     :lamps(index, chance) =>
       event == :lamps_set(index, chance) and station.town.districts.get(index)?.chance == chance
+    :end => event == :ended
   }
 }
 

@@ -100,6 +100,7 @@ pub fn log_line(entry: Entry, station: Station) -> Text {
     :generator_tripped(index, cause) => "TRIP {generators[index].name}: {fault_text(cause)}"
     :district_tripped(index, cause) => "TRIP {districts[index].name}: {shortage_text(cause)}"
     :district_connected(index) => "{districts[index].name}: connected"
+    :ended => "the run ends"
   }
 
   at_tick(entry.tick, what)
