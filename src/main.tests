@@ -378,3 +378,94 @@ test "watching shows the answers, and stops at an answered end" with scenarios {
       == cut_short_output.trim_end().replace("\n\n──", "\n──")
   })
 }
+
+test "a standby machine answers the grid's speed, a trip, its own speed and its join"
+    with scenarios {
+  expect_log(
+    """
+      generator Geysir 40W
+      generator Hekla 30W
+      district Hospital 20 houses priority 1
+      district Suburb 25 houses priority 2
+      at 0s lamps Hospital 100%
+      at 0s lamps Suburb 0%
+      at 0s valve Geysir 100%
+      at 0s sync Geysir
+      at 12s lamps Suburb 100%
+      once the grid falls below 49Hz then valve Hekla 100%
+      once Suburb trips then sync Hekla
+      once Hekla rises above 49.5Hz then valve Hekla 15%
+      when Hekla joins then valve Hekla 100%
+      when Suburb joins then after 40s end
+      at 90s end
+      """,
+    """
+      tick 0      Hospital: 100% of houses want light
+      tick 0      Suburb: 0% of houses want light
+      tick 0      Geysir: valve set to 100%
+      tick 0      Geysir: waiting to match the grid
+      tick 4818   Geysir: switch closed, and the grid is live
+      tick 6818   Hospital: connected
+      tick 8818   Suburb: connected
+      tick 12000  Suburb: 100% of houses want light
+      tick 14571  WHEN the grid falls below 49Hz (line 10, tick 14570)
+      tick 14571  Hekla: valve set to 100%
+      tick 15305  TRIP Suburb: supply short, 36 W for 40 W of lamps, at 48.49 Hz
+      tick 15306  WHEN Suburb trips (line 11, tick 15305)
+      tick 15306  Hekla: waiting to match the grid
+      tick 19438  WHEN Hekla rises above 49.5Hz (line 12, tick 19437)
+      tick 19438  Hekla: valve set to 15%
+      tick 19447  Hekla: switch closed, 0.19 Hz slow and 1.6° ahead
+      tick 19448  WHEN Hekla joins (line 13, tick 19447)
+      tick 19448  Hekla: valve set to 100%
+      tick 21448  Suburb: connected
+      tick 48818  WHEN Suburb joins (line 14, tick 8818)
+      tick 48818  the run ends
+      """,
+  )
+}
+
+test "a speed is answered as it crosses, and not when the grid starts or dies" with scenarios {
+  expect_log(
+    """
+      generator grid 30W
+      when grid falls below 50Hz then valve grid 100%
+      when grid rises above 50.25Hz then valve grid 0%
+      when the grid rises above 48Hz then end
+      when the grid falls below 49.2Hz then end
+      once the grid rises above 49.5Hz then after 1s open grid
+      at 0s valve grid 100%
+      at 0s sync grid
+      at 8s end
+      """,
+    """
+      tick 0      grid: valve set to 100%
+      tick 0      grid: waiting to match the grid
+      tick 4818   grid: switch closed, and the grid is live
+      tick 4945   WHEN grid rises above 50.25Hz (line 3, tick 4944)
+      tick 4945   grid: valve set to 0%
+      tick 5866   WHEN the grid rises above 49.5Hz (line 6, tick 4866)
+      tick 5866   grid: switch open
+      tick 7347   WHEN grid falls below 50Hz (line 2, tick 7346)
+      tick 7347   grid: valve set to 100%
+      tick 7606   WHEN grid rises above 50.25Hz (line 3, tick 7605)
+      tick 7606   grid: valve set to 0%
+      """,
+  )
+}
+
+test "a mistake in a rule is reported with its line, before anything runs" with scenarios {
+  with_tool(() => {
+    (rule, message) = each(
+      ("when D falls below 49Hz then valve A 100%", "D is a district, and has no speed"),
+      ("when A joins then after 0s valve A 100%", "0s isn't a delay of at least 0.001s"),
+      (
+        "once A rises above 49.125Hz then sync A",
+        "49.125Hz isn't a speed from 1Hz to 60Hz, with up to two decimals",
+      ),
+    )
+    input = "generator A 30W\ndistrict D 10 houses priority 1\nat 10s end\n{rule}\n"
+    expect run_command("- --log-only", input: input)
+      == CommandResult { exit_code: 1, stderr: "powerstation: -:4: {message}\n" }
+  })
+}

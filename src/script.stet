@@ -1,5 +1,6 @@
 // Reads a visitor's script. README.md describes the language.
 import random
+import ./crossing { Crossing, Figure, Gauge, Side }
 import ./district { District, Houses, max_houses }
 import ./generator { Generator, Percent, max_rating }
 import ./grid { max_generators }
@@ -204,7 +205,28 @@ fn Cast.trigger(self, words: [Str]) -> Trigger {
   match words {
     [name, "joins"] => :joins(@subject(name))
     [name, "trips"] => :trips(@subject(name))
-    else => fail Invalid { message: "an event is NAME joins or NAME trips" }
+    [.., "rises", "above", figure] => @crossing(words[..words.size - 3], :above, figure)
+    [.., "falls", "below", figure] => @crossing(words[..words.size - 3], :below, figure)
+    else => fail unknown_event()
+  }
+}
+
+fn Cast.crossing(self, subject: [Str], side: Side, figure: Str) -> Trigger {
+  gauge: Gauge = match subject {
+    ["the", "grid"] => :grid
+    [name] if @district_places.has(name) => fail Invalid {
+      message: "{name} is a district, and has no speed",
+    }
+    [name] => :generator(@generator(name))
+    else => fail unknown_event()
+  }
+
+  :crosses(Crossing { gauge, side, figure: parse_figure(figure) })
+}
+
+fn unknown_event() -> Invalid {
+  Invalid {
+    message: "an event is NAME joins, NAME trips, NAME rises above 50Hz or NAME falls below 50Hz",
   }
 }
 
@@ -237,11 +259,20 @@ fn Cast.district(self, name: Str) -> Size {
 }
 
 // Reads seconds with up to three decimal places, as in 1.25s, and returns them in ticks.
-pub fn ticks_of(word: Str) -> Size? {
-  (whole, fraction) = (try word.strip_suffix("s")).cut('.')
+pub fn ticks_of(word: Str) -> Size? { Size.of(try decimal_in("s", word, 3)) }
+
+// Reads a decimal that's followed by the unit, and returns it as a count of its last allowed place.
+fn decimal_in(unit: Str, word: Str, max_places: Size) -> Int? {
+  (whole, fraction) = (try word.strip_suffix(unit)).cut('.')
   places = fraction else "0"
-  if whole.is_empty() or not (1 <= places.size <= 3) { return none }
-  Size.of(try "{whole}{places.pad_end(3, '0')}".parse_digits(10))
+  if whole.is_empty() or not (1 <= places.size <= max_places) { return none }
+  "{whole}{places.pad_end(max_places, '0')}".parse_digits(10)
+}
+
+fn figure_of(word: Str) -> Figure? { Figure.of(try decimal_in("Hz", word, 2)) }
+
+fn parse_figure(word: Str) -> Figure {
+  figure_of(word) else fail misread(word, "a speed from 1Hz to 60Hz, with up to two decimals")
 }
 
 fn parse_time(word: Str) -> Size {

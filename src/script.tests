@@ -71,6 +71,20 @@ test ticks_of {
   "99999999999999999999s" => none
 }
 
+test figure_of {
+  "1Hz"      => 100
+  "49.5Hz"   => 4950
+  "49.05Hz"  => 4905
+  "60.00Hz"  => 6000
+  "0.99Hz"   => none
+  "60.01Hz"  => none
+  "49.500Hz" => none
+  "49.Hz"    => none
+  "+49Hz"    => none
+  "49hz"     => none
+  "49"       => none
+}
+
 fn mistake_in(line: Str) -> Text {
   _ = parse("{sample}\n{line}") catch mistake {
     expect mistake.line == 13
@@ -124,15 +138,39 @@ test "a rule keeps its line's number and its event's words" {
   }
 }
 
+test "a speed is a generator's or the grid's, and its figure is kept as it was written" {
+  rule = rule_in("when the   grid falls below 049.50Hz then end")
+  expect rule.words == "the grid falls below 049.50Hz"
+  expect rule.trigger == :crosses(Crossing { gauge: :grid, side: :below, figure: 4950 })
+  expect rule_in("when Hekla rises above 1Hz then end").trigger
+    == :crosses(Crossing { gauge: :generator(1), side: :above, figure: 100 })
+}
+
 test "no name is reserved" {
   name = each("grid", "the", "then", "when", "once", "after", "joins", "rises", "end", "at")
   plan = parse("when {name} joins then after 1s open {name}\ngenerator {name} 1W\nat 0s end")
   expect plan.rules is [Rule { trigger: :joins(:generator(0)), delay: 1000, order: :open(0), .. }]
+
+  speeds = parse("""
+    generator {name} 1W
+    when {name} rises above 2Hz then end
+    when the grid rises above 2Hz then end
+    at 0s end
+    """)
+  expect speeds.rules.map(rule => rule.trigger)
+    == [Gauge.generator(0), :grid].map(gauge => Trigger.crosses(Crossing {
+      gauge,
+      side: :above,
+      figure: 200,
+    }))
 }
 
 fn mistake_in_rule(rest: Str) -> Text { mistake_in("when {rest}") }
 
 test mistake_in_rule {
+  "Höfn falls below 49Hz then end"           => "Höfn is a district, and has no speed"
+  "grid falls below 49Hz then end"           => "no generator is named grid"
+  "Hekla rises above 61Hz then end"          => "61Hz isn't a speed from 1Hz to 60Hz, with up to two decimals"
   ""                                         => "expected `when EVENT then ORDER`"
   "Hekla joins open Hekla"                   => "expected `when EVENT then ORDER`"
   "Katla joins then open Hekla"              => "no generator or district is named Katla"
@@ -143,7 +181,18 @@ test mistake_in_rule {
 }
 
 test "an unknown event lists the known ones" {
-  event = each("Hekla", "Hekla opens", "Hekla joins now", "the grid joins", "the grid trips")
+  event = each(
+    "Hekla",
+    "Hekla opens",
+    "Hekla joins now",
+    "the grid joins",
+    "the grid trips",
+    "Hekla rises below 5Hz",
+    "Hekla falls below",
+    "rises above 5Hz",
+    "the town rises above 5Hz",
+    "Hekla rises above 5 Hz",
+  )
   expect mistake_in_rule("{event} then open Hekla").starts_with("an event is NAME joins")
 }
 

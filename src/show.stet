@@ -105,12 +105,22 @@ pub fn Show.next(edit self) -> Beat? {
     }
 
     if @station.tick == frame { break }
-    if @station.run_until(stop) is some(entry) { return @report(entry) }
+    acted = if @rulebook.has_speed_rules() { @run_one_tick() } else { @station.run_until(stop) }
+    if acted is some(entry) { return @report(entry) }
   }
 
   if @station.settle() is some(entry) { return @report(entry) }
   @next_frame = if frame == @end { none } else { min(frame + @frame_ticks, @end) }
   :frame
+}
+
+// Like `Station.run_until` the next tick, but the rules read the speeds before the clock moves.
+fn Show.run_one_tick(edit self) -> Entry? {
+  if @station.settle() is some(entry) { return entry }
+  reading = survey(@station.generators)
+  @rulebook.read_speeds(@station.tick, @station.generators, reading)
+  @station.step(reading)
+  none
 }
 
 // Every entry leaves this way, so the rules and the show's end follow just what the log says.

@@ -252,3 +252,40 @@ test "every end that's due on the last tick is given, and a later one doesn't pr
   expect answers_to(rules, lone.replace("5.003s", each("5.003s", "9s")))
     == [(5003, 5000, 1), (5003, 5000, 3)]
 }
+
+test "nothing crosses at tick 0" {
+  expect answers_to("when A falls below 1Hz then end", lone) == []
+}
+
+test "a speed that crosses while its line is ignoring events has to cross again" {
+  rest = """
+    generator A 30W
+    at 0s valve A 100%
+    at 10s valve A 0%
+    at 14s valve A 100%
+    at 30s end
+    """
+  expect answers_to(
+    "when A rises above 49Hz then lamps D 0%",
+    rest + "\ndistrict D 1 house priority 1",
+  ).size == 2
+  expect answers_to("when A rises above 49Hz then after 15s sync A", rest) == [(19_818, 4818, 1)]
+}
+
+// At 10 s, A turns at 50.8 Hz and B at about 50.1 Hz.
+const pair = """
+  generator A 30W
+  generator B 30W
+  at 0s valve A 100%
+  at 0s valve B 100%
+  at 6s valve B 21%
+  at 9s close A
+  at 10s open A
+  at 11s end
+  """
+
+test "the grid crosses if it changes hands within a tick, and not if it's dead at a reading" {
+  rule = "when the grid falls below 50.6Hz then sync A"
+  expect answers_to(rule, pair + "\nat 10s {each("close", "sync")} B") == [(10_001, 10_000, 1)]
+  expect answers_to(rule, pair + "\nat 10.001s close B") == []
+}

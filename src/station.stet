@@ -172,7 +172,7 @@ fn Station.work_relays(edit self, reading: Grid?) -> Event? {
   none
 }
 
-fn Station.step(edit self, reading: Grid?) {
+pub fn Station.step(edit self, reading: Grid?) {
   proved require reading == survey(@generators)
 
   // Time never moves on while a relay still has to act.

@@ -1,0 +1,28 @@
+// A speed that a rule watches, and the figure that it has to pass.
+import ./generator { Generator }
+import ./grid { Grid }
+import ./rotor { ticks_per_second, turn }
+
+pub type Gauge = generator(Size) | grid
+
+pub type Side = above | below
+
+// In hundredths of a hertz.
+pub type Figure = Int where 100 <= it <= 6000
+
+pub data Crossing { gauge: Gauge, side: Side, figure: Figure }
+
+// Returns whether the speed is strictly beyond the figure, or none if it's a dead grid's.
+pub fn Crossing.is_beyond(self, generators: [Generator], reading: Grid?) -> Bool? {
+  speed = match @gauge {
+    :generator(index) => generators[index].speed
+    :grid => (try reading).speed
+  }
+
+  // Both are scaled up, so that neither is rounded.
+  excess = speed * ticks_per_second * 100 - @figure * turn
+  match @side {
+    :above => excess > 0
+    :below => excess < 0
+  }
+}
