@@ -13,6 +13,17 @@ pub type Command =
   | sync(Pick)
   | open(Pick)
   | lamps(Pick, Percent)
+  | end
+
+// A `when` or `once` line. Its event is in a script's words, as in "the grid rises above 49.5Hz".
+pub data Line {
+  is_once: Bool,
+  event: Text,
+  delay: Int,
+  command: Command,
+  heard_at: Int? = none,
+  answers: Int = 0,
+}
 
 pub data Model {
   generators: List<Generator>,
@@ -22,15 +33,20 @@ pub data Model {
   room_since: Int = 0,
   tick: Int = 0,
   log: List<Text> = [],
+  lines: List<Line> = [],  // The first is line 1.
+  has_ended: Bool = false,
 }
 
 // Returns a line such as "4818 G0 closed" for each order and each relay that acts.
 pub fn plain_log(take model: Model, commands: [(Int, Command)], end: Int) -> List<Text> {
+  var last_speeds: [F64?; 4] = [none; 4]
+  limits = model.lines.filter_map(line => limit_in(line.event))
   loop {
     for (tick, command) in commands {
       if tick == model.tick { model.obey(command) }
     }
 
+    model.give_answers()
     model.trip_generators()
     while model.join_one() {}
     while model.shed_one() {}
@@ -38,12 +54,66 @@ pub fn plain_log(take model: Model, commands: [(Int, Command)], end: Int) -> Lis
       model.set_lit(index, true, "connected")
     }
 
-    if model.tick == end { return model.log }
+    speeds = model.speeds()
+    for limit in limits {
+      if has_crossed(limit, last_speeds[limit.dial], speeds[limit.dial]) {
+        model.announce(limit.event)
+      }
+    }
+
+    last_speeds = speeds
+    if model.tick == end or model.has_ended { return model.log }
     model.pass_tick()
   }
 }
 
 fn Model.note(edit self, what: Str) { @log.push("{@tick} {what}") }
+
+fn Model.announce(edit self, event: Str) {
+  for edit line in @lines {
+    if line.event == event and line.heard_at is none and not (line.is_once and line.answers > 0) {
+      line.heard_at = @tick
+    }
+  }
+}
+
+fn Model.give_answers(edit self) {
+  for index in 0..@lines.size {
+    if @lines[index].heard_at != @tick - @lines[index].delay { continue }
+    line = copy @lines[index]
+    @note("WHEN {line.event} (line {index + 1}, tick {@tick - line.delay})")
+    @lines[index] = Line { ..line, heard_at: none, answers: line.answers + 1 }
+    @obey(line.command)
+  }
+}
+
+// Dials 0 to 2 are the generators', and 3 is the grid's.
+data Limit { event: Text, dial: Int, is_rising: Bool, hertz: F64 }
+
+fn limit_in(event: Str) -> Limit? {
+  [.., name, verb, _, figure] = event.words().list() else return none
+  Limit {
+    event,
+    dial: try ["G0", "G1", "G2", "grid"].find(name),
+    is_rising: verb == "rises",
+    hertz: try figure.trim_suffix("Hz").to_float(),
+  }
+}
+
+fn Model.speeds(self) -> [F64?; 4] {
+  grid_speed = survey(@generators).map(live => hertz(live.speed))
+  [
+    hertz(@generators[0].speed),
+    hertz(@generators[1].speed),
+    hertz(@generators[2].speed),
+    grid_speed,
+  ]
+}
+
+fn has_crossed(limit: Limit, before: F64?, after: F64?) -> Bool {
+  (some(was), some(now)) = (before, after) else return false
+  if limit.is_rising { was <= limit.hertz < now } else { now < limit.hertz <= was }
+}
 
 fn Model.obey(edit self, command: Command) {
   match command {
@@ -61,18 +131,25 @@ fn Model.obey(edit self, command: Command) {
     :close(index) => @note("G{index} refused")
     :sync(index) => @set_switch(index, :waiting, "waiting")
     :open(index) => @set_switch(index, :open, "opened")
+    :end => {
+      @has_ended = true
+      @note("ended")
+    }
   }
 }
 
 fn Model.set_switch(edit self, index: Int, switch: generator.Switch, what: Str) {
   @generators[index].switch = switch
   @note("G{index} {what}")
+  if what == "closed" { @announce("G{index} joins") }
+  if what is "stalled" | "motored" { @announce("G{index} trips") }
 }
 
 fn Model.set_lit(edit self, index: Int, is_lit: Bool, what: Str) {
   @is_lit[index] = is_lit
   @room_since = @tick
   @note("D{index} {what}")
+  @announce("D{index} {if is_lit { "joins" } else { "trips" }}")
 }
 
 fn Model.matches(self, index: Int) -> Bool {

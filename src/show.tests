@@ -1,8 +1,9 @@
 import random
 import ./district { District }
 import ./generator { Generator }
-import ./model { Command, Model, Pick, plain_log }
+import ./model { Command, Line, Model, Pick, plain_log }
 import ./script
+import ./wording
 
 const evening = """
   generator Geysir 30W
@@ -102,21 +103,20 @@ type Setting = Int where 0 <= it <= 5
 type Move = valve(Pick, Setting) | close(Pick) | sync(Pick) | open(Pick) | lamps(Pick, Setting)
 type Moves = List<(HalfSeconds, Move)> where it.size <= 16
 
+fn Move.command(self) -> Command {
+  percents = [0, 100, 13, 9, 10, 50]
+  match self {
+    :valve(index, setting) => :valve(index, percents[setting])
+    :lamps(index, setting) => :lamps(index, percents[setting])
+    :close(index) => :close(index)
+    :sync(index) => :sync(index)
+    :open(index) => :open(index)
+  }
+}
+
 // Few settings and few times, so that orders often meet each other, a frame or a relay.
 fn timed_commands(moves: Moves) -> List<(Int, Command)> {
-  percents = [0, 100, 13, 9, 10, 50]
-  var commands = moves.map(
-    ((halves, move)) => (
-      11_000 + halves * 500,
-      match move {
-        :valve(index, setting) => Command.valve(index, percents[setting])
-        :lamps(index, setting) => Command.lamps(index, percents[setting])
-        :close(index) => Command.close(index)
-        :sync(index) => Command.sync(index)
-        :open(index) => Command.open(index)
-      },
-    )
-  )
+  var commands = moves.map(((halves, move)) => (11_000 + halves * 500, move.command()))
 
   // These come first in time, but last in the script.
   for index in 0..3 {
@@ -133,6 +133,7 @@ fn order_text(command: Command) -> Text {
     :close(index) => "close G{index}"
     :sync(index) => "sync G{index}"
     :open(index) => "open G{index}"
+    :end => "end"
   }
 }
 
@@ -158,24 +159,50 @@ fn summary(entry: Entry, station: Station) -> Text {
   "{entry.tick} {what}"
 }
 
-// Plays the moves as a script, expects the plain station's log, and returns it.
-fn checked_log(moves: Moves, seed: Int, frame_ticks: Interval) -> List<Text> {
-  var model = Model { generators: [], districts: [] }, text = "at 30s end"
-  for index, (rating, houses, priority) in [(50, 30, 10), (30, 20, 2), (15, 25, 9)] {
+fn time_text(tick: Int) -> Text { "{tick / 1000}.{(tick % 1000).zero_pad(3)}s" }
+
+// The rating of generator Gn, and the houses and priority of district Dn.
+const cast: List<(Int, Int, Int)> = [(50, 30, 10), (30, 20, 2), (15, 25, 9)]
+
+fn script_text(lines: [Line], commands: [(Int, Command)], end: Int) -> Text {
+  var text = ""
+  for line in lines {
+    text.add("{if line.is_once { "once" } else { "when" }} {line.event} then ")
+    if line.delay > 1 { text.add("after {time_text(line.delay)} ") }
+    text.add("{order_text(line.command)}\n")
+  }
+
+  text.add("at {time_text(end)} end")
+  for index, (rating, houses, priority) in cast {
     text.add(
       "\ngenerator G{index} {rating}W\ndistrict D{index} {houses} houses priority {priority}"
     )
+  }
+
+  for (tick, command) in commands { text.add("\nat {time_text(tick)} {order_text(command)}") }
+  text
+}
+
+// Plays the moves and lines as a script, expects the plain station's log, and returns it.
+fn checked_log(moves: Moves, seed: Int, frame_ticks: Interval, lines: [Line] = []) -> List<Text> {
+  var model = Model { generators: [], districts: [], lines }
+  for index, (rating, houses, priority) in cast {
     model.generators.push(Generator { name: "G{index}", rating })
     model.districts.push(District.new("D{index}", priority, houses, random.stream(seed, priority)))
   }
 
   commands = timed_commands(moves)
-  for (tick, command) in commands {
-    text.add("\nat {tick / 1000}.{tick % 1000 / 100}s {order_text(command)}")
+  var show = Show.new(script.parse(script_text(lines, commands, 30_000)), seed, frame_ticks)
+  var log = List<Text>()
+  while show.next() is some(beat) {
+    :entry(entry, why) = beat else continue
+    if why is some(answer) {
+      log.push(wording.why_line(answer, show.rulebook.rules).words().list()[1..].join(" "))
+    }
+
+    log.push(summary(entry, show.station))
   }
 
-  station = script.parse(text).station(seed)
-  log = play(text, seed, frame_ticks).0.map(entry => summary(entry, station))
   expect log == plain_log(model, commands, 30_000)
   log
 }
@@ -288,4 +315,94 @@ test "the grid crosses if it changes hands within a tick, and not if it's dead a
   rule = "when the grid falls below 50.6Hz then sync A"
   expect answers_to(rule, pair + "\nat 10s {each("close", "sync")} B") == [(10_001, 10_000, 1)]
   expect answers_to(rule, pair + "\nat 10.001s close B") == []
+}
+
+type Happening =
+  | generator_joins(Pick)
+  | generator_trips(Pick)
+  | district_joins(Pick)
+  | district_trips(Pick)
+  | rises(Pick?, Setting)  // It's the grid's speed if there's no generator.
+  | falls(Pick?, Setting)
+
+// With no move, the answer is `end`.
+data Draft { is_once: Bool, happening: Happening, delay: Setting, move: Move? }
+type Drafts = List<Draft> where it.size <= 10
+
+fn Draft.line(self) -> Line {
+  figures = ["49.5Hz", "49Hz", "50.25Hz", "48.5Hz", "49.85Hz", "31.25Hz"]
+  event = match @happening {
+    :generator_joins(index) => "G{index} joins"
+    :generator_trips(index) => "G{index} trips"
+    :district_joins(index) => "D{index} joins"
+    :district_trips(index) => "D{index} trips"
+    :rises(dial, figure) => "{dial_text(dial)} rises above {figures[figure]}"
+    :falls(dial, figure) => "{dial_text(dial)} falls below {figures[figure]}"
+  }
+
+  // The generators join at tick 4818, so these delays often meet a relay or a move. An `end` waits,
+  // so that there's a run before it.
+  delay = [1, 2, 500, 2000, 6182, 8182][@delay] + if @move is none { 12_000 } else { 0 }
+  Line { is_once: @is_once, event, delay, command: @move.map(move => move.command()) else :end }
+}
+
+fn dial_text(dial: Pick?) -> Text { dial.map(index => "G{index}") else "the grid" }
+
+test "any script with rules gives the plain station's log, however often the dials are drawn" (
+  drafts: Drafts,
+  moves: Moves,
+  seed: u8,
+  frame_ticks: Interval,
+) {
+  set_time_limit(120s)
+  _ = checked_log(moves, seed, frame_ticks, drafts.map(draft => draft.line()))
+}
+
+// Expects the same entries when a run's answers are written as `at` lines, and counts them.
+fn replayed_answers(moves: Moves, seed: Int, lines: [Line]) -> Int {
+  var commands = timed_commands(moves), end = 30_000, answers = 0, entries = List<Entry>()
+  var show = Show.new(script.parse(script_text(lines, commands, end)), seed, 7000)
+  while show.next() is some(beat) {
+    :entry(entry, why) = beat else continue
+    if entry.event == :ended {
+      end = entry.tick
+      continue
+    }
+
+    entries.push(entry)
+    answer = why else continue
+    commands.push((entry.tick, lines[answer.rule].command))
+    answers += 1
+  }
+
+  commands.retain(((tick, _)) => tick <= end)
+  expect play(script_text([], commands, end), seed, 7000).0 == entries
+  answers
+}
+
+test "writing a run's answers as at lines gives the same log" (
+  drafts: Drafts,
+  moves: Moves,
+  seed: u8,
+) {
+  set_time_limit(120s)
+  _ = replayed_answers(moves, seed, drafts.map(draft => draft.line()))
+}
+
+// Generated scripts needn't answer every kind of event, so this does.
+test "every kind of event is answered as the plain station does, and as an at line would be" {
+  lines = [
+    ("G2 joins", 6182, Command.valve(2, 0)),
+    ("G2 trips", 1, Command.open(0)),
+    ("the grid falls below 49Hz", 1, Command.lamps(1, 100)),
+    ("D0 trips", 500, Command.valve(0, 0)),
+    ("G0 falls below 48.5Hz", 1, Command.valve(0, 100)),
+    ("G0 rises above 49.5Hz", 2, Command.sync(0)),
+    ("the grid rises above 49.5Hz", 1, Command.lamps(0, 13)),
+    ("D1 joins", 20_000, Command.end),
+  ].map(((event, delay, command)) => Line { is_once: false, event, delay, command })
+
+  log = checked_log([], 1, each(1, 500, 99_000), lines)
+  for line in lines { expect log.any(entry => entry.contains("WHEN {line.event}")) }
+  expect replayed_answers([], 1, lines) >= lines.size
 }
