@@ -31,6 +31,7 @@ tick 40411  TRIP Hekla: out of steam, and driven as a motor by the others
     tmp/powerstation examples/evening.txt --watch      # in real time, on a terminal
     tmp/powerstation examples/evening.txt --dials 250ms
     tmp/powerstation examples/evening.txt --log-only --seed 7
+    tmp/powerstation examples/standby.txt              # a standby machine saves the town by itself
 
 A script named `-` is read from standard input. The exit code is 0 even after a blackout, 1 for a
 mistake in the script, and 2 for a wrong option or a script that can't be read.
@@ -55,9 +56,45 @@ at 20s   end
 | `sync NAME` | Closes its switch on the first tick that it matches. It leaves the valve to you. |
 | `open NAME` | Opens its switch, or calls off a `sync`. |
 | `lamps NAME 90%` | Sets how likely a district's houses are to want light, which starts at 60%. |
-| `end` | Ends the run. Every script has one. |
+| `end` | Ends the run. Every script has one `at TIME end`. |
 
 A tick is a millisecond. Lines may come in any order, and orders for one tick run as they're written.
+
+## Answering what happens
+
+You needn't guess when things will happen. A script can have any number of these lines, anywhere:
+
+```
+when Suburb trips then sync Hekla                      # every time, one tick later
+when Hekla joins then after 2.5s valve Hekla 100%      # or as long after as you say, from 0.001s up
+once the grid falls below 49Hz then valve Hekla 100%   # only the first time
+```
+
+Any order can follow `then`, even `end`. [examples/standby.txt](examples/standby.txt) uses a few such
+lines to run up a standby machine, join it and relight the town.
+
+| Event | When it happens |
+|-|-|
+| `NAME joins` | A generator's switch closes, by whatever order, or a district is connected. |
+| `NAME trips` | A generator or a district trips, for any cause. `open` isn't a trip. |
+| `NAME rises above 49.5Hz` | A generator, on or off the grid, is faster than that, and wasn't on the tick before. |
+| `NAME falls below 49.5Hz` | It's slower than that, and wasn't on the tick before. |
+
+- **Speeds** go from 1Hz to 60Hz, with up to two decimals, and `the grid` may stand for NAME. They're
+  read unrounded, once each tick's switching is done. Nothing crosses at tick 0, and the grid only
+  crosses if it's live at both readings, so a grid that dies hasn't fallen below anything.
+- **On an answer's tick,** `at` orders go first, then answers in the order of their lines, and then
+  the relays. What an answer causes can be answered in turn.
+- **From its event until its order is given,** a line ignores further events.
+- **An answered `end`** makes its tick the last, and the rest of that tick still happens. The script
+  still needs its `at TIME end`. An answer that's due after the last tick is dropped silently.
+
+The log says why each answer came, with the script's line and the event's tick:
+
+```
+tick 33985  WHEN Hekla joins (line 26, tick 33984)
+tick 33985  Hekla: valve set to 100%
+```
 
 ## How the station behaves
 
@@ -73,6 +110,10 @@ A tick is a millisecond. Lines may come in any order, and orders for one tick ru
   grid is dead. They come back one at a time, after 2 s of enough supply at 49 Hz or more.
 - **A generator trips** below 40 Hz, or once the others have driven it for 2 s with its valve under
   10%.
+- **A machine with its valve shut is a burden** until it leaves the grid. Its friction counts against
+  the supply, so districts may trip before it does. A very large one may never count as driven, and
+  drags the others down until they all stall. So `open` a very large machine first, and then shut its
+  valve.
 - **Lamps** are `█` when bright, and flicker through `▓▒░` as the grid slows or its machines swing.
   `·` is switched off, and `_` has no power.
 

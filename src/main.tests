@@ -469,3 +469,22 @@ test "a mistake in a rule is reported with its line, before anything runs" with 
       == CommandResult { exit_code: 1, stderr: "powerstation: -:4: {message}\n" }
   })
 }
+
+const standby: [u8] = embed "../examples/standby.txt"
+
+test "the standby example relights the town by itself, whatever the seed" with scenarios {
+  with_tool(() => {
+    log = run_command("- --log-only --seed {each(1..=20)}", input: standby).stdout.lines()
+    story = log[8..].filter(line => not line.contains("WHEN"))
+    expect story.map(line => line.cut(',').0.words().list()[2..].join(" ")) == [
+      "TRIP Suburb: supply short",
+      "Hekla: valve set to 100%",
+      "Hekla: waiting to match the grid",
+      "Hekla: valve set to 15%",
+      "Hekla: switch closed",
+      "Hekla: valve set to 100%",
+      "Suburb: connected",
+      "the run ends",
+    ]
+  })
+}
