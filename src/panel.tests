@@ -1,4 +1,5 @@
 import ./generator { Percent, Rating }
+import ./rulebook { Rulebook }
 import ./script
 import ./show { Show }
 
@@ -87,6 +88,7 @@ fn joins_as_advised(geysir: Percent, lamps: Size, hekla: Percent, second: Size) 
 
   expect station.town.demand() == lamps
   _ = station.obey(:sync(1))
+  var no_rules = Rulebook.new([])
   for _ in 0..18 {
     if draw(station).join("\n").cut_text("try the valve at ").1 is some(rest) {
       opening = rest.cut('%').0.to_int() else panic("the advice has no number")
@@ -94,7 +96,7 @@ fn joins_as_advised(geysir: Percent, lamps: Size, hekla: Percent, second: Size) 
     }
 
     next_look = station.tick + 5000
-    while station.run_until(next_look) is not none {}
+    while station.run_until(next_look, edit no_rules) is not none {}
     while station.settle() is not none {}
     if station.generators[1].switch == :closed { return true }
   }

@@ -22,34 +22,37 @@ pub data Rule {
   is_once: Bool,
 }
 
+// What a speed rule needs on every tick. It could cross if last tick's reading wasn't beyond.
+data Lookout { rule: Size, crossing: Crossing, could_cross: Bool = false }
+
 pub type Rulebook {
   pub readonly rules: List<Rule>,
   is_listening: List<Bool>,
   agenda: Agenda,
-  speed_rules: List<Size>,  // Only these cost anything on a tick when no switch moves.
-  could_cross: List<Bool>,  // Whether a rule's speed was there to read last tick, and not beyond.
+  lookouts: List<Lookout>,
 }
 
 pub fn Rulebook.new(take rules: List<Rule>) -> Rulebook {
-  var speed_rules = List<Size>()
+  var lookouts = List<Lookout>()
   for index, rule in rules {
-    if rule.trigger is :crosses(_) { speed_rules.push(index) }
+    if rule.trigger is :crosses(crossing) { lookouts.push(Lookout { rule: index, crossing }) }
   }
 
   Rulebook {
     is_listening: List.filled(rules.size, true),
     agenda: Agenda.new(rules.size),
-    speed_rules,
-    could_cross: List.filled(rules.size, false),
+    lookouts,
     rules,
   }
 }
 
-pub fn Rulebook.has_speed_rules(self) -> Bool { not @speed_rules.is_empty() }
+// Returns the next answer to give, if this is its tick.
+pub fn Rulebook.due_at(self, tick: Size) -> Answer? {
+  answer = try @agenda.first()
+  if answer.due == tick { answer } else { none }
+}
 
-pub fn Rulebook.next_answer(self) -> Answer? { @agenda.first() }
-
-// Crosses off the next answer, and returns its order. From here on, a `when` listens again.
+// Crosses off an answer that's due, and returns its order. From here on, a `when` listens again.
 pub fn Rulebook.give(edit self, answer: Answer) -> Order {
   @agenda.set(answer.rule, none)
   @is_listening[answer.rule] = not @rules[answer.rule].is_once
@@ -76,12 +79,10 @@ fn trigger_of(event: Event) -> Trigger? {
 
 // Tells the rules of a tick's speeds. Call it once for each tick, when its switching is done.
 pub fn Rulebook.read_speeds(edit self, tick: Size, generators: [Generator], reading: Grid?) {
-  for at in 0..@speed_rules.size {
-    rule = @speed_rules[at]
-    :crosses(crossing) = @rules[rule].trigger else panic("a speed rule has a crossing")
-    is_beyond = crossing.is_beyond(generators, reading)
-    if @could_cross[rule] and is_beyond == true { @notify(rule, tick) }
-    @could_cross[rule] = is_beyond == false
+  for at in 0..@lookouts.size {
+    is_beyond = @lookouts[at].crossing.is_beyond(generators, reading)
+    could_cross = replace(edit @lookouts[at].could_cross, is_beyond == false)
+    if could_cross and is_beyond == true { @notify(@lookouts[at].rule, tick) }
   }
 }
 

@@ -96,31 +96,17 @@ pub fn Show.next(edit self) -> Beat? {
       stop = min(stop, cue.tick)
     }
 
-    if @rulebook.next_answer() is some(answer) {
-      if answer.due == @station.tick {
-        return @report(@station.obey(@rulebook.give(answer)), answer)
-      }
-
-      stop = min(stop, answer.due)
+    if @rulebook.due_at(@station.tick) is some(answer) {
+      return @report(@station.obey(@rulebook.give(answer)), answer)
     }
 
     if @station.tick == frame { break }
-    acted = if @rulebook.has_speed_rules() { @run_one_tick() } else { @station.run_until(stop) }
-    if acted is some(entry) { return @report(entry) }
+    if @station.run_until(stop, edit @rulebook) is some(entry) { return @report(entry) }
   }
 
   if @station.settle() is some(entry) { return @report(entry) }
   @next_frame = if frame == @end { none } else { min(frame + @frame_ticks, @end) }
   :frame
-}
-
-// Like `Station.run_until` the next tick, but the rules read the speeds before the clock moves.
-fn Show.run_one_tick(edit self) -> Entry? {
-  if @station.settle() is some(entry) { return entry }
-  reading = survey(@station.generators)
-  @rulebook.read_speeds(@station.tick, @station.generators, reading)
-  @station.step(reading)
-  none
 }
 
 // Every entry leaves this way, so the rules and the show's end follow just what the log says.

@@ -5,6 +5,7 @@
 import ./district { District }
 import ./generator { Fault, Generator, Percent, Switch, is_true_fault, must_trip }
 import ./grid { Grid, survey }
+import ./rulebook { Rulebook }
 import ./sync { Difference, Mismatch, is_true_mismatch, may_close }
 import ./town { Shortage, Town, is_due, is_short, is_true }
 
@@ -89,15 +90,18 @@ fn Station.try_to_close(edit self, index: Size, reading: Grid?) -> Event {
 }
 
 // The inner loop. It returns as soon as a relay acts, so call it again until it returns none. By
-// then the clock reads `stop`, and that tick's relays have yet to act, so that its orders go first.
-pub fn Station.run_until(edit self, stop: Size) -> Entry? {
+// then the clock reads `stop` or an answer is due, and that tick's relays have yet to act, so that
+// its orders go first.
+pub fn Station.run_until(edit self, stop: Size, edit rulebook: Rulebook) -> Entry? {
   require @tick <= stop
   claim never allocates
   claim never frees
   claim if result is some(entry) {
     old @tick <= @tick < stop and is_logged(old self, self, entry)
   } else {
-    @tick == stop and has_same_switches(old self, self)
+    old @tick <= @tick <= stop
+      and (@tick == stop or rulebook.due_at(@tick) is not none)
+      and has_same_switches(old self, self)
   }
 
   // The clock only moves by `step`, which waits for the relays.
@@ -106,9 +110,10 @@ pub fn Station.run_until(edit self, stop: Size) -> Entry? {
   // So what `work_relays` claims of its events is true of every entry.
   claim if result is some(entry) { last Station.work_relays returned some(entry.event) }
 
-  while @tick < stop {
+  while @tick < stop and rulebook.due_at(@tick) is none {
     reading = survey(@generators)
     if @work_relays(reading) is some(event) { return Entry { tick: @tick, event } }
+    rulebook.read_speeds(@tick, @generators, reading)
     @step(reading)
   }
 
@@ -172,7 +177,7 @@ fn Station.work_relays(edit self, reading: Grid?) -> Event? {
   none
 }
 
-pub fn Station.step(edit self, reading: Grid?) {
+fn Station.step(edit self, reading: Grid?) {
   proved require reading == survey(@generators)
 
   // Time never moves on while a relay still has to act.

@@ -1,10 +1,15 @@
 import ./district { fully_lit }
 import ./generator { hertz }
 
+fn Station.run_without_rules(edit self, stop: Size) -> Entry? {
+  var rulebook = Rulebook.new([])
+  @run_until(stop, edit rulebook)
+}
+
 // Runs to the tick, lets its relays act, and returns what they did on the way.
 fn Station.entries_until(edit self, stop: Size) -> List<Entry> {
   var entries = List<Entry>()
-  while @run_until(stop) is some(entry) { entries.push(entry) }
+  while @run_without_rules(stop) is some(entry) { entries.push(entry) }
   while @settle() is some(entry) { entries.push(entry) }
   entries
 }
@@ -34,7 +39,7 @@ test "the first generator joins as it reaches 49 Hz, and the districts follow in
   var station = cold_station()
   _ = station.obey(:valve(0, 100))
   _ = station.obey(:sync(0))
-  joined = station.run_until(20_000) else panic("nothing happened")
+  joined = station.run_without_rules(20_000) else panic("nothing happened")
   expect joined.event == :closed(0, none)
   expect 49.0 <= hertz(station.generators[0].speed) < 49.012
   expect station.entries_until(20_000) == [
@@ -84,7 +89,7 @@ test "opening a waiting switch calls off the wait" {
 test "a refused close doesn't call off the wait" {
   var station = cold_station()
   for order in [Order.valve(0, 100), :sync(0), :close(0)] { _ = station.obey(order) }
-  expect station.run_until(20_000)?.event == :closed(0, none)
+  expect station.run_without_rules(20_000)?.event == :closed(0, none)
 }
 
 test "a lone generator with its valve shut drops the town, and later stalls" {
