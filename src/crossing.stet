@@ -14,6 +14,8 @@ pub data Crossing { gauge: Gauge, side: Side, figure: Figure }
 
 // Returns whether the speed is strictly beyond the figure, or none if it's a dead grid's.
 pub fn Crossing.is_beyond(self, generators: [Generator], reading: Grid?) -> Bool? {
+  claim result == is_past(self, generators, reading)
+
   speed = match @gauge {
     :generator(index) => generators[index].speed
     :grid => (try reading).speed
@@ -24,5 +26,20 @@ pub fn Crossing.is_beyond(self, generators: [Generator], reading: Grid?) -> Bool
   match @side {
     :above => excess > 0
     :below => excess < 0
+  }
+}
+
+// The same, without the code's constants.
+pub spec fn is_past(crossing: Crossing, generators: [Generator], reading: Grid?) -> Bool? {
+  measured = match crossing.gauge {
+    :generator(index) => generators.get(index)?.speed
+    :grid => reading?.speed
+  }
+
+  speed = measured else return none
+  if crossing.side == :above {
+    speed * 100_000 > crossing.figure * 4_294_967_296
+  } else {
+    speed * 100_000 < crossing.figure * 4_294_967_296
   }
 }

@@ -33,20 +33,28 @@ fn print_show(take show: Show, has_dials: Bool) {
   claim before wording.log_line(entry, _) { last Show.next returned some(:entry(entry, _)) }
   claim before Console.print(text) {
     last Show.next returned some(:frame)
-      or (last wording.log_line returned line and line == text)
-      or (last wording.why_line returned why and why == text)
+      or if wording.log_line.calls.size == entries_so_far() {
+        last wording.log_line returned line and line == text
+      } else {
+        wording.why_line.calls.size == answers_so_far()
+          and (last wording.why_line returned why and why == text)
+      }
   }
 
   claim before Show.next(_) {
-    entries = Show.next.calls.count(call => call.result is some(some(:entry(_, _))))
-    answers = Show.next.calls.count(call => call.result is some(some(:entry(_, some(_)))))
-    frames = Show.next.calls.count(call => call.result is some(some(:frame)))
-    wording.log_line.calls.size == entries
-      and wording.why_line.calls.size == answers
-      and Console.print.calls.size == entries + answers + if has_dials { frames } else { 0 }
+    wording.log_line.calls.size == entries_so_far()
+      and wording.why_line.calls.size == answers_so_far()
+      and Console.print.calls.size == prints_so_far(has_dials)
   }
 
+  // An answer's WHEN line is printed just before its entry.
+  claim before wording.why_line(answer, _) { last Show.next returned some(:entry(_, some(answer))) }
+  claim before wording.log_line(_, _) { Console.print.calls.size == prints_so_far(has_dials) - 1 }
+
   while show.next() is some(beat) {
+    invariant wording.log_line.calls.size == entries_so_far()
+    invariant wording.why_line.calls.size == answers_so_far()
+
     match beat {
       :entry(entry, why) => {
         if why is some(answer) { Console.print(wording.why_line(answer, show.rulebook.rules)) }
@@ -55,6 +63,19 @@ fn print_show(take show: Show, has_dials: Bool) {
       :frame => if has_dials { Console.print("\n{panel.draw(show.station).join("\n")}\n") }
     }
   }
+}
+
+spec fn entries_so_far() -> Int {
+  Show.next.calls.count(call => call.result is some(some(:entry(_, _))))
+}
+
+spec fn answers_so_far() -> Int {
+  Show.next.calls.count(call => call.result is some(some(:entry(_, some(_)))))
+}
+
+spec fn prints_so_far(has_dials: Bool) -> Int {
+  frames = Show.next.calls.count(call => call.result is some(some(:frame)))
+  entries_so_far() + answers_so_far() + if has_dials { frames } else { 0 }
 }
 
 fn report_mistake(file: cli.FileOrDash, mistake: script.Mistake) -> u8 {

@@ -5,7 +5,7 @@
 import ./district { District }
 import ./generator { Fault, Generator, Percent, Switch, is_true_fault, must_trip }
 import ./grid { Grid, survey }
-import ./rulebook { Rulebook }
+import ./rulebook { Rulebook, has_only_heard_speeds }
 import ./sync { Difference, Mismatch, is_true_mismatch, may_close }
 import ./town { Shortage, Town, is_due, is_short, is_true }
 
@@ -94,13 +94,14 @@ fn Station.try_to_close(edit self, index: Size, reading: Grid?) -> Event {
 // its orders go first.
 pub fn Station.run_until(edit self, stop: Size, edit rulebook: Rulebook) -> Entry? {
   require @tick <= stop
+  proved require rulebook.owes_none_before(@tick)
   claim never allocates
   claim never frees
   claim if result is some(entry) {
     old @tick <= @tick < stop and is_logged(old self, self, entry)
   } else {
     old @tick <= @tick <= stop
-      and (@tick == stop or rulebook.due_at(@tick) is not none)
+      and (@tick == stop or not rulebook.owes_none_before(@tick + 1))
       and has_same_switches(old self, self)
   }
 
@@ -110,7 +111,23 @@ pub fn Station.run_until(edit self, stop: Size, edit rulebook: Rulebook) -> Entr
   // So what `work_relays` claims of its events is true of every entry.
   claim if result is some(entry) { last Station.work_relays returned some(entry.event) }
 
+  // The clock never passes an answer, and no relay acts ahead of one.
+  claim rulebook.owes_none_before(if result is none { @tick } else { @tick + 1 })
+
+  // The rules read each tick's speeds once, just as the clock is about to move.
+  claim has_only_heard_speeds(old rulebook, rulebook, old @tick, @tick)
+  claim Rulebook.read_speeds.calls.size == @tick - old @tick
+  claim before Station.step(station, reading) {
+    last Rulebook.read_speeds(_, tick, generators, seen) returned _
+      and tick == station.tick
+      and generators == station.generators
+      and seen == reading
+  }
+
   while @tick < stop and rulebook.due_at(@tick) is none {
+    invariant rulebook.owes_none_before(@tick)
+    invariant has_only_heard_speeds(old rulebook, rulebook, old @tick, @tick)
+
     reading = survey(@generators)
     if @work_relays(reading) is some(event) { return Entry { tick: @tick, event } }
     rulebook.read_speeds(@tick, @generators, reading)
@@ -155,6 +172,8 @@ fn Station.work_relays(edit self, reading: Grid?) -> Event? {
   }
 
   claim if result is some(:district_connected(_)) { is_due(old @town, reading) }
+
+  claim result != :ended
 
   // A switch never closes by itself unless the script has asked for that.
   claim if result is some(:closed(index, _)) { (old @generators)[index].switch == :waiting }
