@@ -54,6 +54,7 @@ fn print_show(take show: Show, has_dials: Bool) {
   while show.next() is some(beat) {
     invariant wording.log_line.calls.size == entries_so_far()
     invariant wording.why_line.calls.size == answers_so_far()
+    invariant Console.print.calls.size == prints_so_far(has_dials)
 
     match beat {
       :entry(entry, why) => {
