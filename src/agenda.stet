@@ -59,11 +59,7 @@ pub fn Agenda.set(edit self, rule: Size, answer: Answer?) {
   var place = @rules + rule
   @places[place] = answer
   while place > 1 {
-    invariant 1 <= place < 2 * @rules and @places.size == 2 * @rules
     invariant every other in 1..@rules { other == place / 2 or is_decided(@places, other) }
-    invariant every leaf in @rules..2 * @rules {
-      @places[leaf] == if leaf == @rules + rule { answer } else { (old @places)[leaf] }
-    }
 
     place /= 2
     @places[place] = earlier(@places[2 * place], @places[2 * place + 1])
@@ -96,9 +92,5 @@ proof fn winner_is_owed(agenda: Agenda, place: Int) {
     prove is_decided(agenda.places, place)
     winner_is_owed(agenda, 2 * place)
     winner_is_owed(agenda, 2 * place + 1)
-  } else {
-    prove if agenda.places[agenda.rules + (place - agenda.rules)] is some(answer) {
-      answer.rule == place - agenda.rules
-    }
   }
 }

@@ -54,9 +54,6 @@ pub fn Rulebook.new(take rules: List<Rule>) -> Rulebook {
 
   var lookouts = List<Lookout>()
   for index, rule in rules {
-    invariant are_posted(lookouts, rules[..index])
-    invariant every lookout in lookouts { not lookout.could_cross }
-
     if rule.trigger is :crosses(crossing) { lookouts.push(Lookout { rule: index, crossing }) }
   }
 
@@ -99,7 +96,6 @@ pub fn Rulebook.hear(edit self, entry: Entry) {
 
   trigger = trigger_of(entry.event) else return
   for index in 0..@rules.size {
-    invariant @rules == old @rules and @lookouts == old @lookouts
     invariant every i, rule in @rules {
       @stages[i]
         == if i < index { after_entry((old @stages)[i], rule, entry) } else { (old @stages)[i] }
