@@ -1,5 +1,5 @@
 #!/bin/sh
-# Runs the built program, $PROGRAM, at full size: the largest station, and a whole day.
+# Runs the built program, $PROGRAM, at full size: the largest station, a whole day, and many rules.
 set -eu
 
 expect_count() {
@@ -40,3 +40,26 @@ END
 "$PROGRAM" day --dials 1h > day.out
 expect_count day.out TRIP 0
 expect_count day.out '^Grid .* 49.0. Hz  57 W of lamps on 57 W of supply' 24
+
+# Every generator of the largest station joins, and is then opened, by rules of its own.
+awk 'BEGIN {
+  for (i = 1; i <= 10000; i++) {
+    print "generator G" i " 10000W\nat 0s valve G" i " 100%"
+    print "once G" i " rises above 30Hz then sync G" i "\nwhen G" i " joins then after 3s open G" i
+  }
+  print "district D 10000 houses priority 1\nwhen D trips then end\nat 60s end"
+}' > ruled
+"$PROGRAM" ruled --log-only > ruled.out
+expect_count ruled.out 'WHEN G.* rises above 30Hz' 10000
+expect_count ruled.out '^tick 7818 .*switch open' 10000
+expect_count ruled.out '^tick 7819 .*the run ends' 1
+
+# There's no limit on rules. Each of these is due at a tick of its own, the last line's first.
+awk 'BEGIN {
+  print "generator G 30W\nat 0s valve G 100%\nat 5s close G\nat 205s end"
+  for (i = 200001; i >= 1; i--) printf "when G joins then after %.3fs valve G 100%%\n", i / 1000
+}' > many
+"$PROGRAM" many --log-only > many.out
+awk '$3 == "WHEN" && $2 == 5000 + ++answers && $7 + 0 == 200006 - answers' many.out > in_turn
+expect_count many.out WHEN 200000
+expect_count in_turn WHEN 200000
