@@ -136,15 +136,22 @@ These hold for every script that's accepted, unless a check at run time stops th
 - **Generators.** One trips only below 40 Hz, or after being driven for 2 s in a row with its valve
   under 10%, and the clock never moves on while one still has to. What each tick, order and relay
   does to that count and to a valve is proved. That nothing else changes them is only tested.
-- **Orders.** Each order that was read is obeyed once, at its tick and before that tick's relays.
-  Reading its line, and keeping one tick's orders as they were written, are only tested.
+- **Orders.** Each `at` order that was read is obeyed once, at its tick and before that tick's answers
+  and relays, unless an `end` has made an earlier tick the last. Reading its line, and keeping one
+  tick's orders as they were written, are only tested.
+- **Answers.** A line that hears its event is answered exactly once, at the tick that it's due, unless
+  the run has ended, and no other answer is given. A tick's answers go in the order of their lines and
+  before the relays, and each is obeyed as an `at` order is. A line hears each join or trip of its NAME
+  in the log, or each time that its speed crosses, unless it owes an answer or is a `once` that has
+  given one. Speeds are read once a tick, after its switching. Reading the line is only tested.
 - **The log.** Every switch that moves, and every district that's connected or cut off, gives one
   entry with that tick, up to and including the last tick. A trip carries its true cause and figures,
   and a closing or a refusal its true speed and phase. Without `--watch`, each entry is printed once,
-  in order. The wording of its line, and all of `--watch`, are only tested.
+  in order, and an answer's comes just after its `WHEN` line. The wording of both, and all of
+  `--watch`, are only tested.
 - **The pull** between machines makes or loses less than 0.006% of the grid's rating.
-- **Memory.** Running the station, orders included, never allocates or frees memory. Reading the
-  script and printing do.
+- **Memory.** Running the station, orders and answers included, never allocates or frees memory.
+  Reading the script and printing do.
 
 ## What's only tested
 
@@ -152,6 +159,8 @@ These hold for every script that's accepted, unless a check at run time stops th
   floating-point versions, and that machines fall into step and stay there.
 - That the log is the same however often the dials are drawn, and which relay goes first within a
   tick. Generated scripts are compared with a plain station in src/model.tests.
+- That writing a run's answers as `at` lines gives the same log, apart from the `WHEN` lines and
+  `the run ends`.
 - Reading scripts and options, how houses choose, the wording, the panel and `--watch`.
 - That following the panel's advice gets a generator onto a steady grid.
 - That a run ends, and doesn't fail one of the checks below.
@@ -164,4 +173,5 @@ rotor stays below 500 Hz.
 ## Speed
 
 A simulated day with two generators takes about 3 s, and 10,000 generators run about ten times faster
-than real time.
+than real time. Each line that watches a speed adds about 3 ns to a tick, so 10,000 of those still run
+about thirty times faster than real time. Other `when` lines cost nothing until a switch moves.
