@@ -202,6 +202,20 @@ pub spec fn has_only_heard_speeds(before: Rulebook, after: Rulebook, from: Int, 
   }
 }
 
+pub proof fn hearing_adds_up(
+  first: Rulebook,
+  second: Rulebook,
+  third: Rulebook,
+  from: Int,
+  via: Int,
+  to: Int,
+) {
+  require from <= via <= to
+  require has_only_heard_speeds(first, second, from, via),
+    has_only_heard_speeds(second, third, via, to)
+  claim has_only_heard_speeds(first, third, from, to)
+}
+
 // Whether a lookout's rule was told just if its speed crossed, and it's ready for the next tick.
 spec fn has_read(
   before: Rulebook,

@@ -128,7 +128,19 @@ pub fn Show.next(edit self) -> Beat? {
     }
 
     if @station.tick == frame { break }
-    if @station.run_until(stop, edit @rulebook) is some(entry) { return @report(entry) }
+    spec earlier = self
+    acted = @station.run_until(stop, edit @rulebook)
+
+    // The prover only finds this by its longer search.
+    proof rulebook.hearing_adds_up(
+      old @rulebook,
+      earlier.rulebook,
+      @rulebook,
+      old @station.tick,
+      earlier.station.tick,
+      @station.tick,
+    )
+    if acted is some(entry) { return @report(entry) }
   }
 
   if @station.settle() is some(entry) { return @report(entry) }
