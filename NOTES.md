@@ -1,7 +1,14 @@
 # Notes
 
 ## Open questions
-None. The owner has settled the earlier ones, and they're among the rules below.
+**What should a `swap` of a connected district with a dark one do?** For now it's refused, with a line
+in the log, and nothing changes. The ticket makes no such exception, but trading those numbers would
+leave a district dark while a less important one is connected, against rule 2. So a visitor has to swap
+before a shortage parts the two, or once both are back. To allow it, another rule has to give way:
+- Cut off the connected one, and all that are lit below it. That can break rule 3, and needs a new
+  cause of a trip.
+- Or connect the dark one at once, and all that then outrank the other, and let the relays shed the
+  excess. That skips the 2 s wait, and can overload the grid.
 
 ## Rules that must always hold
 1. A generator's switch never closes unless its speed and phase are close to the grid's, and it isn't
@@ -22,6 +29,9 @@ None. The owner has settled the earlier ones, and they're among the rules below.
     that's due after the last tick is dropped silently.
 11. An answer does just what an `at` order would. Writing a run's answers as `at` lines gives the same
     log, apart from the `WHEN` lines and `the run ends`.
+12. A swap never changes the priority of a district that it doesn't name, and no two districts ever
+    share one.
+13. An order or an event never goes with a different district from the one that it names.
 
 ## Other rules that a user would notice
 - Close enough to join is within 0.2 Hz and 10° of the grid. A dead grid has no speed or phase to
@@ -47,6 +57,10 @@ None. The owner has settled the earlier ones, and they're among the rules below.
 - Every answered `end` on the last tick is logged, even if the run would have ended there anyway.
 - The priority order is strict. A district with no lamps on still trips in its turn, and a small one
   stays dark behind a more important one that the supply can't carry.
+- Whether a `swap` is refused goes by the switches as its order is given, before that tick's relays.
+  A refused one leaves the 2 s wait running, and isn't tried again.
+- Each swap that changes the next district to be connected starts the 2 s wait again, even on the tick
+  that it would have ended, or if another swap undoes it on the same tick.
 - Several districts can trip on one tick, each with its own line, until the rest can be carried.
 - The grid's speed and phase are the connected machines' means, weighted by their ratings.
 - A generator counts as driven while the others give it more than 1% of its rating. One tick's break,
@@ -57,7 +71,8 @@ None. The owner has settled the earlier ones, and they're among the rules below.
   below about 48.8 Hz, which no valve holds. Following it joins a steady grid within 90 s.
 - A refused `close` doesn't call off a `sync`.
 - Each house chooses afresh once in 4 s, so a `lamps` order takes that long to reach them all. Houses
-  go on choosing while they're dark. Their choices depend on the seed and the district's priority.
+  go on choosing while they're dark. Their choices depend on the seed and the priority on the
+  district's own line, whatever is swapped later.
 - Figures are rounded to the nearest, but one that has broken a limit is never printed as the limit.
 - A name is one word without `#` or control characters. Case matters, and no two things share a name.
   No name is reserved.
