@@ -42,7 +42,7 @@ type Invalid { message: Text }
 
 pub fn Script.station(self, seed: Int) -> Station {
   claim result.town.districts.size == @districts.size and every i, plan in @districts {
-    district = result.town.districts[i]
+    district = result.town.district(i)
     district.name == plan.name
       and district.priority == plan.priority
       and district.lamps.size == plan.houses
@@ -57,7 +57,7 @@ pub fn Script.station(self, seed: Int) -> Station {
 }
 
 pub fn parse(text: Str) -> Script {
-  // Orders are read last, since they name districts by their places in the priority order.
+  // Orders are read last, since a district's id is its first place in the priority order.
   var cast = Cast {}
   each_statement(text, (_, words) => if words[0] != "at" and not is_rule(words) {
     cast.declare(words)

@@ -138,10 +138,10 @@ fn order_text(command: Command) -> Text {
 }
 
 fn summary(entry: Entry, station: Station) -> Text {
-  districts = station.town.districts
+  town = station.town
   what = match entry.event {
     :valve_set(index, opening) => "G{index} valve {opening}"
-    :lamps_set(index, chance) => "{districts[index].name} lamps {chance}"
+    :lamps_set(id, chance) => "{town.district(id).name} lamps {chance}"
     :waiting(index) => "G{index} waiting"
     :closed(index, _) => "G{index} closed"
     :already_closed(index) => "G{index} already"
@@ -149,10 +149,10 @@ fn summary(entry: Entry, station: Station) -> Text {
     :opened(index) => "G{index} opened"
     :generator_tripped(index, :stalled(_)) => "G{index} stalled"
     :generator_tripped(index, :motored) => "G{index} motored"
-    :district_tripped(index, :dead_grid) => "{districts[index].name} dead"
-    :district_tripped(index, :overload(_, _)) => "{districts[index].name} overload"
-    :district_tripped(index, :slowed(_, _, _)) => "{districts[index].name} slowed"
-    :district_connected(index) => "{districts[index].name} connected"
+    :district_tripped(id, :dead_grid) => "{town.district(id).name} dead"
+    :district_tripped(id, :overload(_, _)) => "{town.district(id).name} overload"
+    :district_tripped(id, :slowed(_, _, _)) => "{town.district(id).name} slowed"
+    :district_connected(id) => "{town.district(id).name} connected"
     :ended => "ended"
   }
 

@@ -9,7 +9,7 @@ import ./rulebook { Rulebook, has_only_heard_speeds }
 import ./sync { Difference, Mismatch, is_true_mismatch, may_close }
 import ./town { Shortage, Town, is_due, is_short, is_true }
 
-// Generators and districts are named by their positions in the station.
+// Generators are named by their positions in the station, and districts by their ids in the town.
 pub type Order =
   | valve(generator: Size, opening: Percent)
   | close(generator: Size)  // Close the switch now, or not at all.
@@ -73,9 +73,9 @@ pub fn Station.obey(edit self, order: Order) -> Entry {
       @generators[index].switch = :open
       :opened(index)
     }
-    :lamps(index, chance) => {
-      @town.set_chance(index, chance)
-      :lamps_set(index, chance)
+    :lamps(id, chance) => {
+      @town.set_chance(id, chance)
+      :lamps_set(id, chance)
     }
     :end => :ended
   }
@@ -191,8 +191,8 @@ fn Station.work_relays(edit self, reading: Grid?) -> Event? {
   })
 
   if ready is some(index) { return @try_to_close(index, reading) }
-  if @town.trip(reading) is some(cause) { return :district_tripped(@town.served, cause) }
-  if @town.reconnect(reading) { return :district_connected(@town.served - 1) }
+  if @town.trip(reading) is some(cause) { return :district_tripped(@town.ids[@town.served], cause) }
+  if @town.reconnect(reading) { return :district_connected(@town.ids[@town.served - 1]) }
   none
 }
 
@@ -233,8 +233,9 @@ pub spec fn is_obeyed(station: Station, order: Order, event: Event) -> Bool {
       else => false
     }
     :open(index) => event == :opened(index) and generators.get(index)?.switch == :open
-    :lamps(index, chance) =>
-      event == :lamps_set(index, chance) and station.town.districts.get(index)?.chance == chance
+    :lamps(id, chance) => event == :lamps_set(id, chance)
+      and id < station.town.districts.size
+      and station.town.district(id).chance == chance
     :end => event == :ended
   }
 }
@@ -283,10 +284,10 @@ spec fn has_true_cause(station: Station, event: Event) -> Bool {
   match event {
     :generator_tripped(index, cause) =>
       index < station.generators.size and is_true_fault(cause, station.generators[index])
-    :district_tripped(index, cause) => index < station.town.districts.size
+    :district_tripped(id, cause) => id < station.town.districts.size
       and is_true(
         cause,
-        station.town.districts[..index + 1].sum(district => district.watts),
+        station.town.districts[..station.town.places[id] + 1].sum(district => district.watts),
         survey(station.generators),
       )
     :closed(index, difference) => index < station.generators.size
@@ -312,8 +313,8 @@ spec fn was_in_step(
 spec fn is_reported(before: Station, after: Station, event: Event) -> Bool {
   (had, has) = (before.town.served, after.town.served)
   is_town_reported = match event {
-    :district_tripped(index, _) => has == had - 1 and index == has
-    :district_connected(index) => has == had + 1 and index == had
+    :district_tripped(id, _) => has == had - 1 and after.town.places.get(id) == has
+    :district_connected(id) => has == had + 1 and after.town.places.get(id) == had
     else => has == had
   }
 

@@ -22,12 +22,19 @@ pub type Hold = dead_grid | too_little(demand: Size, supply: Size) | too_slow(sp
 
 // The first `served` districts are connected, and no others. There's no switch for each district,
 // so that one can't be dark while a less important one is lit.
+//
+// A district's place is where it stands now. Its id is the place that it started in.
 pub type Town {
   pub readonly districts: List<District>,  // The most important is first.
+  pub readonly ids: List<Size>,            // By place.
+  pub readonly places: List<Size>,         // By id.
   pub readonly served: Size = 0,
   settled_for: Size = 0,
 } where served <= districts.size
   claim is_ranked(@districts)
+  claim @ids.size == @districts.size, @places.size == @districts.size
+  claim every place, id in @ids { id < @places.size and @places[id] == place }
+  claim every id, place in @places { place < @ids.size and @ids[place] == id }
 
   // No district is dark while a less important one is connected.
   claim every lit in 0..@served {
@@ -43,13 +50,16 @@ pub spec fn is_ranked(districts: [District]) -> Bool {
 pub fn Town.new(take districts: List<District>) -> Town {
   proved require is_ranked(districts)
 
-  Town { districts }
+  ids = List.filled_by(districts.size, place => Size(place))
+  Town { districts, ids, places: ids }
 }
 
-pub fn Town.set_chance(edit self, district: Size, chance: Percent) {
-  claim is_same_order(old @districts, @districts), @settled_for == old @settled_for
+pub fn Town.district(self, id: Size) -> read District { @districts[@places[id]] }
 
-  @districts[district].chance = chance
+pub fn Town.set_chance(edit self, id: Size, chance: Percent) {
+  claim is_same_order(old self, self), @settled_for == old @settled_for
+
+  @districts[@places[id]].chance = chance
 }
 
 // The watts that the first `count` districts want.
@@ -78,7 +88,7 @@ pub fn shortage(demand: Size, reading: Grid?) -> Shortage? {
 // returns why.
 pub fn Town.trip(edit self, reading: Grid?) -> Shortage? {
   claim @served == old @served - if result is none { 0 } else { 1 }
-  claim identical(@districts, old @districts)
+  claim identical(@districts, old @districts), @places == old @places
   claim (result is not none) == (old @served > 0 and is_short((old self).demand(), reading))
   claim @settled_for == if result is none { old @settled_for } else { 0 }
   claim if result is some(cause) { is_true(cause, (old self).demand(), reading) }
@@ -133,7 +143,7 @@ fn Town.can_grow(self, reading: Grid?) -> Bool {
 // Connects the most important dark district if its time has come, and returns whether it did.
 pub fn Town.reconnect(edit self, reading: Grid?) -> Bool {
   claim @served == old @served + Int(result)
-  claim identical(@districts, old @districts)
+  claim identical(@districts, old @districts), @places == old @places
 
   claim result == is_due(old self, reading)
   claim @settled_for == if result { 0 } else { old @settled_for }
@@ -149,7 +159,7 @@ pub fn Town.reconnect(edit self, reading: Grid?) -> Bool {
 
 // Lets one tick pass.
 pub fn Town.step(edit self, reading: Grid?) {
-  claim @served == old @served, is_same_order(old @districts, @districts)
+  claim @served == old @served, is_same_order(old self, self)
   claim @settled_for == if has_room(old self, reading) { old @settled_for + 1 } else { 0 }
 
   @settled_for = if @can_grow(reading) { @settled_for + 1 } else { 0 }
@@ -169,8 +179,8 @@ pub spec fn is_due(town: Town, reading: Grid?) -> Bool {
   town.settled_for >= 2000 and has_room(town, reading)
 }
 
-spec fn is_same_order(before: [District], after: [District]) -> Bool {
-  before.size == after.size and every i in 0..before.size {
-    before[i].name == after[i].name and before[i].priority == after[i].priority
+spec fn is_same_order(before: Town, after: Town) -> Bool {
+  before.places == after.places and every i, was in before.districts {
+    was.name == after.districts[i].name and was.priority == after.districts[i].priority
   }
 }

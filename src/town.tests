@@ -7,7 +7,7 @@ fn reading(rating: Int, supply: Size, hundredths: u16) -> Grid? {
 
 fn town(served: Size) -> Town {
   districts = [fully_lit("Hospital", 1, 10), fully_lit("Harbour", 2, 20), fully_lit("Suburb", 3, 5)]
-  Town { districts, served }
+  Town { ..Town.new(districts), served }
 }
 
 fn served_after_trips(rating: Int, supply: Size, hundredths: u16) -> Size {

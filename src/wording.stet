@@ -88,18 +88,18 @@ fn closing_text(difference: Difference?) -> Text {
 // Returns the entry as a line of the log, with no line break.
 pub fn log_line(entry: Entry, station: Station) -> Text {
   generators = station.generators
-  districts = station.town.districts
+  town = station.town
   what = match entry.event {
     :valve_set(index, opening) => "{generators[index].name}: valve set to {opening}%"
-    :lamps_set(index, chance) => "{districts[index].name}: {chance}% of houses want light"
+    :lamps_set(id, chance) => "{town.district(id).name}: {chance}% of houses want light"
     :waiting(index) => "{generators[index].name}: waiting to match the grid"
     :closed(index, difference) => "{generators[index].name}: {closing_text(difference)}"
     :already_closed(index) => "{generators[index].name}: switch is already closed"
     :refused(index, why) => "REFUSED {generators[index].name}: {mismatch_text(why)}"
     :opened(index) => "{generators[index].name}: switch open"
     :generator_tripped(index, cause) => "TRIP {generators[index].name}: {fault_text(cause)}"
-    :district_tripped(index, cause) => "TRIP {districts[index].name}: {shortage_text(cause)}"
-    :district_connected(index) => "{districts[index].name}: connected"
+    :district_tripped(id, cause) => "TRIP {town.district(id).name}: {shortage_text(cause)}"
+    :district_connected(id) => "{town.district(id).name}: connected"
     :ended => "the run ends"
   }
 
