@@ -14,7 +14,7 @@ const round_ticks = 4000
 
 pub type District {
   pub readonly name: Text,
-  pub readonly priority: Int,      // The lower the number, the more it matters.
+  pub priority: Int,               // The lower the number, the more it matters.
   pub readonly lamps: List<Bool>,  // Whether each is switched on, even if it has no power.
   pub readonly watts: Size,
   pub chance: Percent = usual_chance,  // How likely a house is to choose light.

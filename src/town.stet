@@ -56,6 +56,26 @@ pub fn Town.new(take districts: List<District>) -> Town {
 
 pub fn Town.district(self, id: Size) -> read District { @districts[@places[id]] }
 
+pub fn Town.is_connected(self, id: Size) -> Bool { @places[id] < @served }
+
+// Trades two districts' priorities, and returns true. If just one of them is connected, that would
+// leave a district dark while a less important one is lit, so it returns false and changes nothing.
+pub fn Town.swap(edit self, first: Size, second: Size) -> Bool {
+  require first != second
+
+  if @is_connected(first) != @is_connected(second) { return false }
+
+  (one, other) = (@places[first], @places[second])
+  if one == @served or other == @served { @settled_for = 0 }
+
+  // The numbers stay in their places, and all else moves.
+  @districts.edit_two(one, other, (a, b) => swap(edit a.priority, edit b.priority))
+  @districts.swap(one, other)
+  @ids.swap(one, other)
+  @places.swap(first, second)
+  true
+}
+
 pub fn Town.set_chance(edit self, id: Size, chance: Percent) {
   claim is_same_order(old self, self), @settled_for == old @settled_for
 

@@ -56,6 +56,49 @@ test "a tick without enough supply starts the wait again" {
   expect reconnection_ticks(tick => reading(40, if tick == 1500 { 9 } else { 10 }, 5000)) == [3501]
 }
 
+fn Town.ranking(self) -> Text {
+  @districts.map(district => "{district.name} {district.priority}").join(", ")
+}
+
+test "a swap trades two numbers, and each district keeps its id and its lamps" {
+  var swapped = town(each(0, 3))
+  before = copy swapped
+  expect swapped.swap(0, 2)
+  expect swapped.ranking() == "Suburb 1, Harbour 2, Hospital 3"
+  expect swapped.swap(1, 0)
+  expect swapped.ranking() == "Suburb 1, Hospital 2, Harbour 3"
+  expect swapped.served == before.served
+
+  for id in 0..3 {
+    (was, now) = (before.district(id), swapped.district(id))
+    expect now.name == was.name and now.lamps == was.lamps
+  }
+}
+
+test "a connected district can't swap with a dark one, and nothing changes" {
+  (first, second) = each((0, 1), (1, 0), (0, 2), (2, 0))
+  var half_lit = town(1)
+  half_lit.step(reading(40, 35, 5000))
+  expect not half_lit.swap(first, second)
+  expect half_lit.ranking() == "Hospital 1, Harbour 2, Suburb 3"
+  expect half_lit.served == 1 and half_lit.settled_for == 1
+}
+
+fn wait_after_swap(served: Size, first: Size, second: Size) -> Size {
+  var waiting = town(served)
+  for _ in 0..500 { waiting.step(reading(40, 35, 5000)) }
+  expect waiting.swap(first, second)
+  waiting.settled_for
+}
+
+test wait_after_swap {
+  0, 0, 1 => 0
+  0, 2, 0 => 0
+  0, 1, 2 => 500
+  1, 1, 2 => 0
+  2, 0, 1 => 500
+}
+
 // 48.5 Hz is 208,305,913.86 counts in a tick, and 49 Hz is 210,453,397.50.
 test "the limits on speed are exact" {
   grid = Grid { rating: 40, supply: 30, speed: 0, phase: 0 }
