@@ -56,9 +56,27 @@ at 20s   end
 | `sync NAME` | Closes its switch on the first tick that it matches. It leaves the valve to you. |
 | `open NAME` | Opens its switch, or calls off a `sync`. |
 | `lamps NAME 90%` | Sets how likely a district's houses are to want light, which starts at 60%. |
+| `swap NAME NAME` | Trades two districts' priorities, if both are connected or both are dark. |
 | `end` | Ends the run. Every script has one `at TIME end`. |
 
 A tick is a millisecond. Lines may come in any order, and orders for one tick run as they're written.
+
+## Trading priorities
+
+What matters most changes through the day. After `at 20s swap Harbour Suburb`, those two have each
+other's priority numbers until another swap. Later trips and reconnections follow the new numbers, and
+the panel lists the districts by them.
+
+```
+tick 20000  Harbour: priority set to 4, and Suburb's to 2
+tick 25000  REFUSED Suburb: can't swap while it's connected and Harbour is dark
+```
+
+- **A swap moves no switch.** So it's refused if just one of the two is connected, since a district
+  would be left dark while a less important one is lit. Swap before a shortage, or once both are back.
+- **If it changes which district is next to be connected,** the 2 s wait starts again.
+- **A district keeps** its houses, its lamps and its `lamps` setting, and its houses choose just as they
+  would have. Orders, events and log lines go with its name.
 
 ## Answering what happens
 

@@ -243,11 +243,18 @@ fn Cast.order(self, words: [Str]) -> Order {
     ["sync", name] => :sync(@generator(name))
     ["open", name] => :open(@generator(name))
     ["lamps", name, chance] => :lamps(@district(name), parse_percent(chance))
+    ["swap", first, second] => @swap(first, second)
     ["end"] => :end
     else => fail Invalid {
-      message: "an order is valve NAME 50%, close NAME, sync NAME, open NAME, lamps NAME 50% or end",
+      message: "an order is valve NAME 50%, close NAME, sync NAME, open NAME, lamps NAME 50%, swap NAME NAME or end",
     }
   }
+}
+
+fn Cast.swap(self, first: Str, second: Str) -> Order {
+  (one, other) = (@district(first), @district(second))
+  if one == other { fail Invalid { message: "{first} can't swap with itself" } }
+  :swap(one, other)
 }
 
 fn Cast.generator(self, name: Str) -> Size {

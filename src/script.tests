@@ -113,6 +113,10 @@ test mistake_in {
   "at 5s open Höfn"                    => "no generator is named Höfn"
   "at 5s lamps Hekla 5%"               => "no district is named Hekla"
   "at 5s valve Hekla 101%"             => "101% isn't a whole percentage from 0% to 100%"
+  "at 5s swap Höfn Hospital"           => "none"
+  "at 5s swap Höfn Hekla"              => "no district is named Hekla"
+  "at 5s swap Vík Höfn"                => "no district is named Vík"
+  "at 5s swap Höfn Höfn"               => "Höfn can't swap with itself"
   "at 5s end"                          => "there's already an end"
 }
 
@@ -200,6 +204,21 @@ test "an unknown order lists the known ones" {
   reply = each("", "kick Hekla", "after", "after 1s", "after 1s after 1s open Hekla")
   expect mistake_in_rule("Hekla joins then {reply}") == mistake_in("at 5s kick Hekla")
   expect mistake_in("at 5s kick Hekla").starts_with("an order is valve NAME 50%, close NAME")
+}
+
+test "a swap takes just two names" {
+  order = each("swap", "swap Höfn", "swap Höfn Hospital Höfn")
+  expect mistake_in("{each("at 5s", "when Hekla joins then")} {order}")
+    .ends_with("lamps NAME 50%, swap NAME NAME or end")
+}
+
+test "a swap can name districts that are called by the script's own words" {
+  name = each("swap", "then", "after", "end")
+  plan = parse(
+    "{sample}\ndistrict {name} 1 house priority 9\nat 10s swap Höfn {name}\nwhen {name} joins then swap {name} Höfn"
+  )
+  expect plan.cues.last()?.order == Order.swap(1, 2)
+  expect plan.rules[0].order == :swap(2, 1)
 }
 
 test "a script needs a generator and an end" {

@@ -142,6 +142,10 @@ fn summary(entry: Entry, station: Station) -> Text {
   what = match entry.event {
     :valve_set(index, opening) => "G{index} valve {opening}"
     :lamps_set(id, chance) => "{town.district(id).name} lamps {chance}"
+    :swapped(first, second) => [first, second]
+      .map(id => "{town.district(id).name} now {town.district(id).priority}")
+      .join(" and ")
+    :swap_refused(lit, dark) => "{town.district(lit).name} lit but not {town.district(dark).name}"
     :waiting(index) => "G{index} waiting"
     :closed(index, _) => "G{index} closed"
     :already_closed(index) => "G{index} already"

@@ -16,11 +16,14 @@ pub type Order =
   | sync(generator: Size)   // Close it as soon as it may be closed.
   | open(generator: Size)
   | lamps(district: Size, chance: Percent)
+  | swap(first: Size, second: Size)
   | end  // The station only logs this. It's the show that stops the clock.
 
 pub type Event =
   | valve_set(generator: Size, opening: Percent)
   | lamps_set(district: Size, chance: Percent)
+  | swapped(first: Size, second: Size)
+  | swap_refused(connected: Size, dark: Size)
   | waiting(generator: Size)
   | closed(generator: Size, difference: Difference?)  // It's none if the grid was dead.
   | already_closed(generator: Size)
@@ -77,6 +80,7 @@ pub fn Station.obey(edit self, order: Order) -> Entry {
       @town.set_chance(id, chance)
       :lamps_set(id, chance)
     }
+    :swap(first, second) => @try_to_swap(first, second)
     :end => :ended
   }
 
@@ -87,6 +91,15 @@ fn Station.try_to_close(edit self, index: Size, reading: Grid?) -> Event {
   if sync.mismatch(@generators[index], reading) is some(why) { return :refused(index, why) }
   @generators[index].switch = :closed
   :closed(index, reading.map(live => Difference.of(@generators[index], live)))
+}
+
+fn Station.try_to_swap(edit self, first: Size, second: Size) -> Event {
+  if @town.swap(first, second) { return :swapped(first, second) }
+  if @town.is_connected(first) {
+    :swap_refused(first, second)
+  } else {
+    :swap_refused(second, first)
+  }
 }
 
 // The inner loop. It returns as soon as a relay acts, so call it again until it returns none. By
@@ -236,6 +249,13 @@ pub spec fn is_obeyed(station: Station, order: Order, event: Event) -> Bool {
     :lamps(id, chance) => event == :lamps_set(id, chance)
       and id < station.town.districts.size
       and station.town.district(id).chance == chance
+    :swap(first, second) => first < station.town.districts.size
+      and second < station.town.districts.size
+      and event == match (station.town.is_connected(first), station.town.is_connected(second)) {
+        (true, false) => Event.swap_refused(first, second)
+        (false, true) => Event.swap_refused(second, first)
+        else => Event.swapped(first, second)
+      }
     :end => event == :ended
   }
 }

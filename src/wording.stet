@@ -1,5 +1,6 @@
 // Puts the station's events and figures into a visitor's words.
 import ./agenda { Answer }
+import ./district { District }
 import ./generator { Fault, rated_speed }
 import ./rotor { ticks_per_second, turn }
 import ./rulebook { Rule }
@@ -85,13 +86,25 @@ fn closing_text(difference: Difference?) -> Text {
   }
 }
 
-// Returns the entry as a line of the log, with no line break.
+fn swap_text(first: District, second: District) -> Text {
+  "{first.name}: priority set to {first.priority}, and {second.name}'s to {second.priority}"
+}
+
+fn refused_swap_text(connected: District, dark: District) -> Text {
+  "REFUSED {connected.name}: can't swap while it's connected and {dark.name} is dark"
+}
+
+// Returns the entry as a line of the log, with no line break. A swap's numbers are read from the
+// station, so that has to be as the entry left it.
 pub fn log_line(entry: Entry, station: Station) -> Text {
   generators = station.generators
   town = station.town
   what = match entry.event {
     :valve_set(index, opening) => "{generators[index].name}: valve set to {opening}%"
     :lamps_set(id, chance) => "{town.district(id).name}: {chance}% of houses want light"
+    :swapped(first, second) => swap_text(town.district(first), town.district(second))
+    :swap_refused(connected, dark) =>
+      refused_swap_text(town.district(connected), town.district(dark))
     :waiting(index) => "{generators[index].name}: waiting to match the grid"
     :closed(index, difference) => "{generators[index].name}: {closing_text(difference)}"
     :already_closed(index) => "{generators[index].name}: switch is already closed"
