@@ -13,6 +13,7 @@ pub type Command =
   | sync(Pick)
   | open(Pick)
   | lamps(Pick, Percent)
+  | swap(Pick, Pick)
   | end
 
 // A `when` or `once` line. Its event is in a script's words, as in "the grid rises above 49.5Hz".
@@ -125,6 +126,7 @@ fn Model.obey(edit self, command: Command) {
       @districts[index].chance = chance
       @note("D{index} lamps {chance}")
     }
+    :swap(first, second) => @swap(first, second)
     :close(index) | :sync(index) if @generators[index].switch == :closed =>
       @note("G{index} already")
     :close(index) if @matches(index) => @set_switch(index, :closed, "closed")
@@ -136,6 +138,27 @@ fn Model.obey(edit self, command: Command) {
       @note("ended")
     }
   }
+}
+
+// A swap is tried, and taken back if it puts a dark district ahead of a lit one.
+fn Model.swap(edit self, first: Int, second: Int) {
+  was_next = @first_dark()
+  (one, other) = (@districts[first].priority, @districts[second].priority)
+  @districts[first].priority = other
+  @districts[second].priority = one
+  if @first_dark() is some(dark)
+      and [0, 1, 2].any(
+        lit => @is_lit[lit] and @districts[lit].priority > @districts[dark].priority
+      ) {
+    @districts[first].priority = one
+    @districts[second].priority = other
+    pair = if @is_lit[first] { (first, second) } else { (second, first) }
+    @note("D{pair.0} lit but not D{pair.1}")
+    return
+  }
+
+  if @first_dark() != was_next { @room_since = @tick }
+  @note("D{first} now {other} and D{second} now {one}")
 }
 
 fn Model.set_switch(edit self, index: Int, switch: generator.Switch, what: Str) {
@@ -199,11 +222,14 @@ fn Model.shed_one(edit self) -> Bool {
   true
 }
 
+fn Model.first_dark(self) -> Int? {
+  [0, 1, 2].filter(index => not @is_lit[index]).min_by(index => @districts[index].priority)
+}
+
 // The most important dark district, if the grid could carry it now.
 fn Model.next_to_light(self) -> Int? {
   live = try survey(@generators)
-  dark = [0, 1, 2].filter(index => not @is_lit[index])
-  first = try dark.min_by(index => @districts[index].priority)
+  first = try @first_dark()
   has_room = @demand() + @districts[first].watts <= live.supply and hertz(live.speed) >= 49.0
   if has_room { first } else { none }
 }

@@ -100,7 +100,15 @@ test "no entry is lost or repeated when a frame falls on its tick, or beside it"
 
 type HalfSeconds = Int where 0 <= it <= 30
 type Setting = Int where 0 <= it <= 5
-type Move = valve(Pick, Setting) | close(Pick) | sync(Pick) | open(Pick) | lamps(Pick, Setting)
+
+type Move =
+  | valve(Pick, Setting)
+  | close(Pick)
+  | sync(Pick)
+  | open(Pick)
+  | lamps(Pick, Setting)
+  | swap(Pick, with_previous: Bool)
+
 type Moves = List<(HalfSeconds, Move)> where it.size <= 16
 
 fn Move.command(self) -> Command {
@@ -111,6 +119,7 @@ fn Move.command(self) -> Command {
     :close(index) => :close(index)
     :sync(index) => :sync(index)
     :open(index) => :open(index)
+    :swap(index, with_previous) => :swap(index, (index + 1 + Int(with_previous)) % 3)
   }
 }
 
@@ -133,6 +142,7 @@ fn order_text(command: Command) -> Text {
     :close(index) => "close G{index}"
     :sync(index) => "sync G{index}"
     :open(index) => "open G{index}"
+    :swap(first, second) => "swap D{first} D{second}"
     :end => "end"
   }
 }
@@ -409,4 +419,39 @@ test "every kind of event is answered as the plain station does, and as an at li
   log = checked_log([], 1, each(1, 500, 99_000), lines)
   for line in lines { expect log.any(entry => entry.contains("WHEN {line.event}")) }
   expect replayed_answers([], 1, lines) >= lines.size
+}
+
+type Swaps = List<(HalfSeconds, Pick, Bool)> where it.size <= 12
+
+fn swap_moves(swaps: Swaps) -> List<(HalfSeconds, Move)> {
+  swaps.map(((halves, index, with_previous)) => (halves, Move.swap(index, with_previous)))
+}
+
+// Generated scripts seldom swap while districts are dark, so here the valves fail for a while.
+test "swaps in and after a shortage give the plain station's log" (swaps: Swaps, seed: u8) {
+  set_time_limit(120s)
+  shortage: Moves = [(0, :valve(0, 2)), (0, :valve(1, 2)), (10, :valve(0, 1)), (10, :valve(1, 1))]
+  lines = [("D0 joins", Command.swap(1, 2)), ("D2 trips", Command.lamps(2, 80))].map(
+    ((event, command)) => Line { is_once: false, event, delay: 500, command }
+  )
+  _ = checked_log(shortage + swap_moves(swaps), seed, 7000, lines)
+}
+
+// Every district's lamps, by name, once a second.
+fn lamps_by_name(moves: Moves, seed: Int) -> List<List<(Text, List<Bool>)>> {
+  var show = Show.new(script.parse(script_text([], timed_commands(moves), 30_000)), seed, 1000)
+  var pictures = List<List<(Text, List<Bool>)>>()
+  while show.next() is some(beat) {
+    if beat is not :frame { continue }
+    districts = show.station.town.districts
+    pictures.push(districts.map(district => (copy district.name, copy district.lamps)).sorted())
+  }
+
+  pictures
+}
+
+test "houses choose just as they would have without the swaps" (swaps: Swaps, seed: u8) {
+  set_time_limit(120s)
+  lamps: Moves = [(0, :lamps(0, 2)), (15, :lamps(1, 5)), (30, :lamps(2, 1))]
+  expect lamps_by_name(lamps + swap_moves(swaps), seed) == lamps_by_name(lamps, seed)
 }
