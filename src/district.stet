@@ -29,6 +29,10 @@ pub fn District.new(name: Str, priority: Int, houses: Houses, take rng: random.R
   District { name, priority, watts: lamps.count(is_on => is_on), lamps, rng }
 }
 
+pub spec fn District.with_priority(self, priority: Int) -> District {
+  District { ..self, priority }
+}
+
 // Lets one tick pass.
 pub fn District.step(edit self) {
   @turns_due += @lamps.size

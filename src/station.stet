@@ -7,7 +7,7 @@ import ./generator { Fault, Generator, Percent, Switch, is_true_fault, must_trip
 import ./grid { Grid, survey }
 import ./rulebook { Rulebook, has_only_heard_speeds }
 import ./sync { Difference, Mismatch, is_true_mismatch, may_close }
-import ./town { Shortage, Town, is_due, is_short, is_true }
+import ./town { Shortage, Town, has_swapped, is_due, is_same_order, is_short, is_true }
 
 // Generators are named by their positions in the station, and districts by their ids in the town.
 pub type Order =
@@ -55,6 +55,11 @@ pub fn Station.obey(edit self, order: Order) -> Entry {
   claim have_same_motion(old @generators, @generators)
   claim every i, machine in @generators {
     machine.valve == (old @generators)[i].valve or (order is :valve(index, _) and index == i)
+  }
+
+  claim every id in 0..@town.districts.size {
+    @town.district(id).chance == (old @town).district(id).chance
+      or (order is :lamps(named, _) and named == id)
   }
 
   claim if order is :close(index) and may_close((old @generators)[index], survey(old @generators)) {
@@ -186,7 +191,7 @@ fn Station.work_relays(edit self, reading: Grid?) -> Event? {
 
   claim if result is some(:district_connected(_)) { is_due(old @town, reading) }
 
-  claim result != :ended
+  claim result is not some(:ended | :swapped(_, _))
 
   // A switch never closes by itself unless the script has asked for that.
   claim if result is some(:closed(index, _)) { (old @generators)[index].switch == :waiting }
@@ -286,13 +291,15 @@ spec fn have_same_motion(before: [Generator], after: [Generator]) -> Bool {
 
 pub spec fn has_same_switches(before: Station, after: Station) -> Bool {
   before.town.served == after.town.served
+    and is_same_order(before.town, after.town)
     and before.generators.size == after.generators.size
     and every i in 0..before.generators.size {
       before.generators[i].switch == after.generators[i].switch
     }
 }
 
-// Whether an entry has the station's tick, and tells the whole truth about its switches.
+// Whether an entry has the station's tick, and tells the whole truth about its switches and
+// priorities.
 pub spec fn is_logged(before: Station, after: Station, entry: Entry) -> Bool {
   entry.tick == after.tick
     and is_reported(before, after, entry.event)
@@ -329,7 +336,7 @@ spec fn was_in_step(
   may_close(machine, reading) and difference == reading.map(live => Difference.of(machine, live))
 }
 
-// Whether an event accounts for every switch that moved.
+// Whether an event accounts for every switch that moved, and every priority that changed.
 spec fn is_reported(before: Station, after: Station, event: Event) -> Bool {
   (had, has) = (before.town.served, after.town.served)
   is_town_reported = match event {
@@ -338,7 +345,13 @@ spec fn is_reported(before: Station, after: Station, event: Event) -> Bool {
     else => has == had
   }
 
+  is_order_reported = match event {
+    :swapped(first, second) => has_swapped(before.town, after.town, first, second)
+    else => is_same_order(before.town, after.town)
+  }
+
   is_town_reported
+    and is_order_reported
     and before.generators.size == after.generators.size
     and every i in 0..before.generators.size {
       (was, now) = (before.generators[i].switch, after.generators[i].switch)

@@ -36,6 +36,11 @@ pub type Town {
   claim every place, id in @ids { id < @places.size and @places[id] == place }
   claim every id, place in @places { place < @ids.size and @ids[place] == id }
 
+  // No two districts share a priority.
+  claim every j in 0..@districts.size {
+    every i in 0..j { @districts[i].priority != @districts[j].priority }
+  }
+
   // No district is dark while a less important one is connected.
   claim every lit in 0..@served {
     every dark in @served..@districts.size { @districts[lit].priority < @districts[dark].priority }
@@ -62,6 +67,18 @@ pub fn Town.is_connected(self, id: Size) -> Bool { @places[id] < @served }
 // leave a district dark while a less important one is lit, so it returns false and changes nothing.
 pub fn Town.swap(edit self, first: Size, second: Size) -> Bool {
   require first != second
+  claim result == ((old self).is_connected(first) == (old self).is_connected(second))
+  claim if result { has_swapped(old self, self, first, second) } else { identical(self, old self) }
+  claim @served == old @served
+
+  // A district keeps all else, down to the choices that its houses have yet to make.
+  claim every id in 0..@districts.size {
+    identical(@district(id), (old self).district(id).with_priority(@district(id).priority))
+  }
+
+  // The wait starts again just if another district is now the next to be connected.
+  claim @settled_for
+    == if @ids.get(@served) == (old @ids).get(@served) { old @settled_for } else { 0 }
 
   if @is_connected(first) != @is_connected(second) { return false }
 
@@ -78,6 +95,9 @@ pub fn Town.swap(edit self, first: Size, second: Size) -> Bool {
 
 pub fn Town.set_chance(edit self, id: Size, chance: Percent) {
   claim is_same_order(old self, self), @settled_for == old @settled_for
+  claim every other in 0..@districts.size {
+    @district(other).chance == if other == id { chance } else { (old self).district(other).chance }
+  }
 
   @districts[@places[id]].chance = chance
 }
@@ -199,7 +219,20 @@ pub spec fn is_due(town: Town, reading: Grid?) -> Bool {
   town.settled_for >= 2000 and has_room(town, reading)
 }
 
-spec fn is_same_order(before: Town, after: Town) -> Bool {
+// Whether two districts have each other's priorities, the rest have their own, and each has the
+// same name and switch.
+pub spec fn has_swapped(before: Town, after: Town, first: Size, second: Size) -> Bool {
+  count = before.districts.size
+  after.districts.size == count and first < count and second < count and every id in 0..count {
+    giver = if id == first { second } else if id == second { first } else { id }
+    after.district(id).priority == before.district(giver).priority
+      and after.district(id).name == before.district(id).name
+      and after.is_connected(id) == before.is_connected(id)
+  }
+}
+
+// Whether each district has the same place, name and priority.
+pub spec fn is_same_order(before: Town, after: Town) -> Bool {
   before.places == after.places and every i, was in before.districts {
     was.name == after.districts[i].name and was.priority == after.districts[i].priority
   }
