@@ -114,10 +114,15 @@ type Cast {
   priorities: Set<Int> = Set(),
 }
   claim every machine in @generators { machine.switch == :open and machine.motored_for == 0 }
+  claim every name, place in @district_places { is_named(@districts, place, name) }
   claim every plan in @districts { @priorities.has(plan.priority) }
   claim every j in 0..@districts.size {
     every i in 0..j { @districts[i].priority != @districts[j].priority }
   }
+
+spec fn is_named(plans: [DistrictPlan], id: Int, name: Str) -> Bool {
+  plans.get(id) is some(plan) and plan.name == name
+}
 
 fn Cast.declare(edit self, words: [Str]) {
   match words {
@@ -178,6 +183,7 @@ fn Cast.rank_districts(edit self) {
   claim is_permutation(@districts, old @districts), is_ranked(@districts)
 
   @districts.sort_by(plan => plan.priority)
+  @district_places.clear()
   for place, plan in @districts { @district_places[plan.name] = place }
 }
 
@@ -202,6 +208,10 @@ fn split_at_then(words: [Str]) -> ([Str], [Str])? {
 }
 
 fn Cast.trigger(self, words: [Str]) -> Trigger {
+  claim if succeeds and result is :joins(:district(id)) | :trips(:district(id)) {
+    words is [name, _] and is_named(@districts, id, name)
+  }
+
   match words {
     [name, "joins"] => :joins(@subject(name))
     [name, "trips"] => :trips(@subject(name))
@@ -237,6 +247,17 @@ fn Cast.subject(self, name: Str) -> Subject {
 }
 
 fn Cast.order(self, words: [Str]) -> Order {
+  claim if succeeds and result is :lamps(id, _) {
+    words is ["lamps", name, _] and is_named(@districts, id, name)
+  }
+
+  claim if succeeds and result is :swap(one, other) {
+    words is ["swap", first, second]
+      and is_named(@districts, one, first)
+      and is_named(@districts, other, second)
+      and one != other
+  }
+
   match words {
     ["valve", name, opening] => :valve(@generator(name), parse_percent(opening))
     ["close", name] => :close(@generator(name))
