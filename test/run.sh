@@ -1,5 +1,5 @@
 #!/bin/sh
-# Runs the built program, $PROGRAM, at full size: the largest station, a whole day, and many rules.
+# Runs the built program, $PROGRAM, at full size: the largest station, a whole day, many rules and swaps.
 set -eu
 
 expect_count() {
@@ -63,3 +63,16 @@ awk 'BEGIN {
 awk '$3 == "WHEN" && $2 == 5000 + ++answers && $7 + 0 == 200006 - answers' many.out > in_turn
 expect_count many.out WHEN 200000
 expect_count in_turn WHEN 200000
+
+# There's no limit on districts or swaps. D1 trades with each in turn, and ends up last.
+awk 'BEGIN {
+  print "generator G 30W\nat 0s valve G 100%\nat 0s sync G\nat 7s end"
+  for (i = 1; i <= 100000; i++) print "district D" i " 1 house priority " i
+  for (i = 2; i <= 100000; i++) print "at 1s swap D1 D" i
+}' > swaps
+"$PROGRAM" swaps > swaps.out
+awk '$3 == "D1:" && $7 + 0 == ++swaps + 1 && $11 == swaps' swaps.out > traded
+expect_count traded 'priority set to' 99999
+expect_count swaps.out '^tick 6818 *D2: connected' 1
+awk '/^D/ && $1 == "D" (++rows % 100000 + 1)' swaps.out > listed
+expect_count listed D 100000
