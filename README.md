@@ -146,11 +146,18 @@ These hold for every script that's accepted, unless a check at run time stops th
   is listed first. That they stay so close is only tested.
 - **Priority.** No district is dark while one with a higher priority number is connected. A district's
   number is the one that its `priority` word spells, and it stays with that district through the sort
-  and the run. The rest of reading its line is only tested.
+  and the run, until a `swap` names it. No two districts ever share a number. The rest of reading its
+  line is only tested.
+- **Swaps.** A swap is refused just when one of the two is connected and the other isn't. Otherwise
+  they trade numbers, and nothing else about any district changes. The 2 s wait starts again just when
+  another district becomes the next to be connected.
+- **Names.** A district's name in an order or an event is read as that district, and a `lamps` order,
+  a swap, a join or a trip goes with it wherever it stands. That names are only looked up once the
+  districts are sorted, and the names that the log and the panel print, are only tested.
 - **Districts.** One trips only when supply has fallen short as described above, and the clock never
   moves on while one still has to. None trips while the supply covers the lamps of the connected
   districts. One comes back just when there has been enough supply for it, at 49 Hz or more, for 2 s
-  in a row.
+  in a row while it was the next.
 - **Generators.** One trips only below 40 Hz, or after being driven for 2 s in a row with its valve
   under 10%, and the clock never moves on while one still has to. What each tick, order and relay
   does to that count and to a valve is proved. That nothing else changes them is only tested.
@@ -192,4 +199,5 @@ rotor stays below 500 Hz.
 
 A simulated day with two generators takes about 3 s, and 10,000 generators run about ten times faster
 than real time. Each line that watches a speed adds about 3 ns to a tick, so 10,000 of those still run
-about thirty times faster than real time. Other `when` lines cost nothing until a switch moves.
+about thirty times faster than real time. Other `when` lines cost nothing until a switch moves. A swap
+takes the same time however many districts there are.
