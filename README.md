@@ -137,56 +137,57 @@ tick 33985  Hekla: valve set to 100%
 
 ## What's proved
 
-These hold for every script that's accepted, unless a check at run time stops the program.
+These hold for every script that's accepted, unless a check at run time stops the program. They're about
+the station itself. Reading your script, and putting what happened into words and figures, are only
+tested, except where a rule says otherwise.
 
-- **Closing.** A switch closes only within those limits of the grid's speed and phase. `close` is never
-  refused within them, and the clock never moves on while a `sync` could close.
-- **The grid.** Its rating, supply, speed and phase are those of all the connected machines. While
-  they fit in less than half a turn, its phase lies among theirs and is their weighted mean, whichever
-  is listed first. That they stay so close is only tested.
-- **Priority.** No district is dark while one with a higher priority number is connected. A district's
-  number is the one that its `priority` word spells, and it stays with that district through the sort
-  and the run, until a `swap` names it. No two districts ever share a number. The rest of reading its
-  line is only tested.
-- **Swaps.** A swap is refused just when one of the two is connected and the other isn't. Otherwise
-  they trade numbers, and nothing else about any district changes. The 2 s wait starts again just when
-  another district becomes the next to be connected.
-- **Names.** A district's name in an order or an event is read as that district, and a `lamps` order,
-  a swap, a join or a trip goes with it wherever it stands. That names are only looked up once the
-  districts are sorted, and the names that the log and the panel print, are only tested.
-- **Districts.** One trips only when supply has fallen short as described above, and the clock never
-  moves on while one still has to. None trips while the supply covers the lamps of the connected
-  districts. One comes back just when there has been enough supply for it, at 49 Hz or more, for 2 s
-  in a row while it was the next.
-- **Generators.** One trips only below 40 Hz, or after being driven for 2 s in a row with its valve
-  under 10%, and the clock never moves on while one still has to. What each tick, order and relay
-  does to that count and to a valve is proved. That nothing else changes them is only tested.
-- **Orders.** Each `at` order that was read is obeyed once, at its tick and before that tick's answers
-  and relays, unless an `end` has made an earlier tick the last. Reading its line, and keeping one
-  tick's orders as they were written, are only tested.
-- **Answers.** A line that hears its event is answered exactly once, at the tick that it's due, unless
-  the run has ended, and no other answer is given. A tick's answers go in the order of their lines and
-  before the relays, and each is obeyed as an `at` order is. A line hears each join or trip of its NAME
-  in the log, or each time that its speed crosses, unless it owes an answer or is a `once` that has
-  given one. Speeds are read once a tick, after its switching. Reading the line is only tested.
-- **The log.** Every switch that moves, and every district that's connected or cut off, gives one
-  entry with that tick, up to and including the last tick. A trip carries its true cause and figures,
-  and a closing or a refusal its true speed and phase. Without `--watch`, each entry is printed once,
-  in order, and an answer's comes just after its `WHEN` line. The wording of both, and all of
-  `--watch`, are only tested.
-- **The pull** between machines makes or loses less than 0.006% of the grid's rating.
+- **Closing.** A switch closes only within 0.2 Hz and 10° of the grid, or at 49 to 51 Hz if the grid is
+  dead. Within those limits `close` is never refused, and a `sync` never waits another tick.
+- **The grid.** Its rating and supply are the connected machines' totals, and its speed is their mean,
+  weighted by rating. So is its phase, as long as their phases span less than half a turn.
+- **Priority.** No district is dark while a less important one is connected, and no two ever share a
+  priority. A district keeps the number that was read from its line until a `swap` names it.
+- **Swaps.** A swap is refused if one of the two is connected and the other is dark. Any other swap
+  trades their numbers, and changes nothing else about any district. It restarts the 2 s wait if it
+  changes which district is next to be connected, and otherwise leaves the wait running.
+- **Names.** Swaps never make an order, a join or a trip go with the wrong district. One district's name
+  in an order or an event is never read as another's. That it's recognized as a district's name at all,
+  and still means the same one once the districts are put in priority order, is only tested.
+- **Districts.** One trips only when supply has fallen short as described above, and trips go on within
+  that tick until it no longer has. None trips while the supply covers the connected districts' lamps.
+  The next in line comes back as soon as the grid has had enough supply to add it, at 49 Hz or more,
+  for 2 s in a row, and no sooner.
+- **Generators.** One trips on the tick that it's below 40 Hz, or has been driven for 2 s in a row with
+  its valve under 10%, and at no other time. Ticks, orders and relays are each proved to keep its valve
+  and the count of those 2 s right. That no other code changes them is only tested.
+- **Orders.** Each `at` order is obeyed once, at its tick and before that tick's answers and relays,
+  unless the run has ended.
+- **Answers.** A line hears each join, trip or speed crossing that it listens for, unless it still owes
+  an answer, or is a `once` that has given one. It answers exactly once, at the tick that's due, unless
+  the run has ended, and never without its event. A tick's answers go in the order of their lines and
+  before the relays, and each is obeyed as an `at` order is. Speeds are read after a tick's switching.
+- **The log.** Every switch that moves, and every district that's connected or cut off, gives one entry
+  with its tick, even on the last tick. A trip's entry has its true cause and figures, and a closing or
+  a refused `close` has the true speed and phase. Without `--watch`, each entry is printed once, in
+  order, and an answer's comes just after its `WHEN` line.
+- **The pull.** The pulls that are worked out between the machines cancel, to within 0.006% of the
+  grid's rating, so they make no power of their own. How a pull then changes a rotor's speed is only
+  tested.
 - **Memory.** Running the station, orders and answers included, never allocates or frees memory.
   Reading the script and printing do.
 
 ## What's only tested
 
 - The rest of the physics: the sine table, the turbines and the strength of the pull against plain
-  floating-point versions, and that machines fall into step and stay there.
-- That the log is the same however often the dials are drawn, and which relay goes first within a
-  tick. Generated scripts are compared with a plain station in src/model.tests.
+  floating-point versions, and that machines fall into step and stay within half a turn of each other.
+- That the log is the same however often the dials are drawn, that one tick's `at` orders run as they're
+  written, and which relay goes first within a tick. Generated scripts are compared with a plain
+  station in src/model.tests.
 - That writing a run's answers as `at` lines gives the same log, apart from the `WHEN` lines and
   `the run ends`.
-- Reading scripts and options, how houses choose, the wording, the panel and `--watch`.
+- Reading scripts and options, including which generator a name stands for.
+- The names, figures and wording that the log prints, the panel, and all of `--watch`.
+- How houses choose.
 - That following the panel's advice gets a generator onto a steady grid.
 - That a run ends, and doesn't fail one of the checks below.
 
