@@ -60,3 +60,54 @@ README.md or NOTES.md names each of these gaps, so I don't count them as bugs. I
 - `--watch` in tiny windows, resized, and stopped and resumed. Its log matched `--log-only`.
 - A whole day, 10,000 generators with 20,000 `when` lines and a million houses, 10,000 stalls at once,
   and a blackout of 1,000 districts. The slowest took 11 s.
+
+## 2027-01-08, second review, at 5f4a265
+I looked where the review above didn't, and found one more bug, in the panel's advice. The code hasn't
+changed since that review, so its bug and its three questions still stand.
+
+### Bug: a generator waits for ever beside a steady grid, and the panel suggests nothing
+
+    generator Geysir 30W
+    generator Hekla 30W
+    district Town 10 houses priority 1
+    at 0s lamps Town 100%
+    at 0s valve Geysir 100%
+    at 0s sync Geysir
+    at 10s valve Geysir 50%
+    at 20s valve Hekla 100%
+    at 30s valve Hekla 13%
+    at 30s sync Hekla
+    at 3600s end
+
+**Right answer:** the panel adds `try the valve at 12%`, as it does if Hekla's valve is at 10% or 14%.
+With 12%, Hekla joins at tick 35966. NOTES.md says that the panel suggests a valve unless the present
+one settles 0.05 to 0.2 Hz from the grid, and that following it "joins a steady grid within 90 s".
+
+**What it did:** Hekla never joins, even in a whole day, and no panel from 30 s on suggests a valve.
+The last one still says that it's too fast:
+
+    Grid      ├─────●───┼─────────┤ 49.27 Hz  10 W of lamps on 12 W of supply
+    Geysir    ├─────●───┼─────────┤ 49.27 Hz  ├────────●────────┤    0°   50%   10 W
+    Hekla     ├──────●──┼─────────┤ 49.47 Hz  ├─●──────┼────────┤ -145°   13%      -
+              waiting: 0.21 Hz fast (limit 0.2) and 144.9° behind (limit 10)
+
+It's rare, and the switch is right to stay open. I ran 437 settings that settle very near the 0.2 Hz
+limit, and 19 did this. Another is a 50 W Geysir at 70% with 5 houses, and Hekla at 54%. In none of them
+was the valve the one that the panel would have suggested for that grid.
+
+### What else I tried
+- The advice with loads just over the supply, from 48.5 to 49 Hz. Each suggestion joined within 16 s.
+  One is a little outside what NOTES.md says, which does no harm: at 48.98 Hz (883 lamps on a 980 W
+  machine) it suggests 10%, which settles 0.04 Hz away.
+- 1,000 random stations of 1 W to 10,000 W machines, half of them with a valve pumped to make them
+  swing. In every panel, the needles matched their figures, `gives` added up to the load, the lit lamps
+  and the supply were right, and no row passed 80 columns. Connected phases never spread beyond 34°.
+- `rises above` and `falls below` in 40 of those, against the dials at every tick. None of the 331
+  crossings was false, and none was missed, as far as two decimals can show.
+- Options before the script, repeated or malformed, and fractions for `--dials`. File names with spaces,
+  wildcards or bad UTF-8, a folder, and a closed standard input.
+- Soft hyphens, no-break and zero-width spaces, direction marks and combining accents in names, and
+  generators named `end` and `after`.
+- 40 seeds with 30 districts each. No two districts' houses chose alike.
+- `--watch` with 10,000 generators, and with a million houses. Both kept to real time.
+- README.md's first sample, and the standby's log lines, against the examples' real output.
