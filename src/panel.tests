@@ -110,6 +110,30 @@ test joins_as_advised {
   20, 100, 0, 20  => true  // The valve that holds 49 Hz takes minutes to get there from rest.
 }
 
+test "a valve that would settle just beyond 0.2 Hz is neither advised nor left alone" {
+  // Geysir's dip leaves the grid steady at 48.9965 Hz. Hekla's 11% would be the best valve there,
+  // if it didn't stop a little high on its way down.
+  orders = """
+    generator Geysir 980W
+    generator Hekla 30W
+    district Town 882 houses priority 1
+    district Farm 1 house priority 2
+    at 0s lamps Town 0%
+    at 0s lamps Farm 0%
+    at 0s valve Geysir 100%
+    at 0s sync Geysir
+    at 0s valve Hekla 100%
+    at 7s lamps Town 100%
+    at 300s lamps Farm 100%
+    at 330s valve Geysir 99%
+    at 330.012s valve Geysir 100%
+    at 340s valve Hekla {each(11, 100)}%
+    at 340s sync Hekla
+    """
+  expect last_picture("{orders}\nat 370s end").contains("; try the valve at 10%")
+  expect not last_picture("{orders}\nat 370s valve Hekla 10%\nat 460s end").contains("waiting")
+}
+
 type Running = Int where 10 <= it <= 100
 type Second = Int where 15 <= it <= 30
 
