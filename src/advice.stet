@@ -1,5 +1,7 @@
 // Chooses the valve setting that the panel suggests for a generator that's off the grid.
-import ./generator { Generator, Percent, friction_percent, governor_open, unloaded_speed }
+import ./generator {
+  Generator, Percent, friction_percent, governor_open, is_balanced, unloaded_speed,
+}
 import ./rotor { Speed, centihertz }
 import ./sync { max_slip }
 
@@ -9,6 +11,12 @@ const best_slip = (min_slip + max_slip) / 2
 
 // Returns none if the valve is best left alone, or if no setting could match the grid's speed.
 pub fn valve_to_try(machine: Generator, grid_speed: Speed) -> Percent? {
+  // Whoever follows this either runs a slow rotor up, or has a valve that brings it into step.
+  claim if is_within_reach(grid_speed) {
+    valve = result else machine.valve
+    (valve == 100 and is_far_behind(machine.speed, grid_speed)) or comes_round(valve, grid_speed)
+  }
+
   trimmed = try trimmed_valve(grid_speed)
 
   // Until the governor takes hold, a trimmed valve would need minutes to bring the rotor up.
@@ -36,3 +44,22 @@ fn trimmed_valve(grid_speed: Speed) -> Percent? {
 
 // How far from the grid's speed a rotor would settle, on either side.
 fn slip(valve: Percent, grid_speed: Speed) -> Int { (unloaded_speed(valve) - grid_speed).abs() }
+
+// The rules below are in hertz, without the code's constants.
+
+spec fn is_within_reach(grid_speed: Int) -> Bool {
+  4885 * 4_294_967_296 <= grid_speed * 100_000 <= 5080 * 4_294_967_296
+}
+
+spec fn is_far_behind(speed: Int, grid_speed: Int) -> Bool {
+  speed * 1000 < 49 * 4_294_967_296 and (grid_speed - speed) * 100_000 > 20 * 4_294_967_296
+}
+
+// Wherever this valve lets a rotor settle, it's close enough to the grid to join, and far enough
+// for its phase to come round within 50 s.
+spec fn comes_round(valve: Percent, grid_speed: Int) -> Bool {
+  valve >= 10 and every speed: Speed {
+    apart = max(speed - grid_speed, grid_speed - speed)
+    if is_balanced(valve, speed) { 2 * 4_294_967_296 <= apart * 100_000 <= 20 * 4_294_967_296 }
+  }
+}

@@ -1,4 +1,5 @@
-import ./rotor { centihertz }
+import ./grid { Grid }
+import ./rotor { Phase, centihertz }
 
 fn advised(valve: Percent, hundredths: u16, grid_hundredths: u16) -> Percent? {
   machine = Generator { name: "G", rating: 60, valve, speed: centihertz(hundredths) }
@@ -13,7 +14,9 @@ test advised {
   20, 5000, 5000  => 23    // The speeds are the same, so the phase stands still.
   18, 4989, 5000  => none  // This is as good as 23%.
   100, 5080, 5080 => 62    // Nothing is faster, so it has to be slower.
+  100, 5080, 4900 => 11
   100, 5080, 4885 => 10
+  100, 5080, 4882 => 10    // It only just reaches, but no other valve comes near.
   100, 5080, 4860 => none  // The governor holds no speed that's this low.
   0, 0, 4860      => none
 }
@@ -24,4 +27,55 @@ test "from 49 to 50.8 Hz, some valve brings the phase round within 20 s" {
     valve = trimmed_valve(grid_speed) else panic("there's no advice")
     expect centihertz(5) <= slip(valve, grid_speed) <= centihertz(20)
   }
+}
+
+// A visitor looks at the advice this often, and does as it says. The grid's speed never changes.
+fn joins_in_time(take machine: Generator, grid_speed: Speed, ticks_per_look: Int) -> Bool {
+  var live = Grid { rating: 50, supply: 45, speed: grid_speed, phase: 0 }
+  for tick in 0..=90_000 {
+    if sync.mismatch(machine, live) is none { return true }
+    if tick % ticks_per_look == 0 and valve_to_try(machine, grid_speed) is some(opening) {
+      machine.valve = opening
+    }
+
+    machine.spin(0)
+    live.phase = rotor.advanced(live.phase, grid_speed)
+  }
+
+  false
+}
+
+// A rotor that has had one valve for 20 s, and has just been given another.
+fn retrimmed(earlier: Percent, valve: Percent, phase: Phase) -> Generator {
+  var machine = Generator { name: "G", rating: 60, valve: earlier }
+  if earlier >= 10 { machine.speed = centihertz(4900) }
+  for _ in 0..20_000 { machine.spin(0) }
+  Generator { ..machine, valve, phase }
+}
+
+type SteadySpeed = Int where centihertz(4885) <= it <= centihertz(5080)
+
+test "following the advice joins a grid that's just at the limit of any valve, from either side" {
+  set_time_limit(120s)
+  started = retrimmed(each(0, 10, 100), 0, 0x8000_0000)
+  offset = each(-1, 1) * (centihertz(20) - each(-1, 0, 1000, 3000))
+  for valve in 10..=100 {
+    grid_speed = unloaded_speed(valve) + offset
+    if SteadySpeed.of(grid_speed) is not none {
+      expect joins_in_time(Generator { ..started, valve }, grid_speed, 5000)
+    }
+  }
+}
+
+type LookTicks = Int where 50 <= it <= 10_000
+
+test "following the advice joins any grid of 48.85 Hz or more, whatever the valve was" (
+  earlier: Percent,
+  valve: Percent,
+  phase: Phase,
+  grid_speed: SteadySpeed,
+  ticks_per_look: LookTicks,
+) {
+  set_time_limit(120s)
+  expect joins_in_time(retrimmed(earlier, valve, phase), grid_speed, ticks_per_look)
 }

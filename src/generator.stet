@@ -72,8 +72,24 @@ fn friction(speed: Speed) -> Int {
   half + half * speed / rated_speed
 }
 
-// The speed at which a rotor settles while it's off the grid.
-pub fn unloaded_speed(valve: Percent) -> Speed { unloaded_speeds[valve] }
+// The lowest speed at which a rotor settles while it's off the grid. Torques are whole numbers, so
+// they balance over a narrow band, and one that comes from above may stop up to 0.0004 Hz higher.
+pub fn unloaded_speed(valve: Percent) -> Speed {
+  claim if valve >= 10 {
+    every speed: Speed {
+      if is_balanced(valve, speed) { 0 <= (speed - result) * 10_000_000 <= 4 * 4_294_967_296 }
+    }
+  } by {
+    cases valve
+  }
+
+  unloaded_speeds[valve]
+}
+
+// Whether a rotor that's off the grid can stay at this speed.
+pub spec fn is_balanced(valve: Percent, speed: Speed) -> Bool {
+  admitted(valve, speed) == friction(speed)
+}
 
 const unloaded_speeds = List.filled_by(101, valve => balanced_speed(valve))
 
