@@ -32,6 +32,8 @@ before a shortage parts the two, or once both are back. To allow it, another rul
 12. A swap never changes the priority of a district that it doesn't name, and no two districts ever
     share one.
 13. An order or an event never goes with a different district from the one that it names.
+14. A visitor who follows the panel gets a generator onto a steady grid of 48.85 Hz or more within
+    90 s, whatever its valve was. That includes leaving the valve alone when the panel suggests none.
 
 ## Other rules that a user would notice
 - Close enough to join is within 0.2 Hz and 10° of the grid. A dead grid has no speed or phase to
@@ -67,8 +69,11 @@ before a shortage parts the two, or once both are back. To allow it, another rul
   or one with its valve at 10% or more, starts the 2 s again. If it has also stalled, that's the cause.
 - A generator that has tripped stays off until the script closes or syncs it again.
 - The panel suggests a valve that settles 0.05 to 0.2 Hz from the grid, unless the present one does,
-  and first 100% for a rotor that's too slow and below 49 Hz. It suggests none for a dead grid, or one
-  below about 48.8 Hz, which no valve holds. Following it joins a steady grid within 90 s.
+  and first 100% for a rotor that's too slow and below 49 Hz. One that settles within 0.0005 Hz of the
+  0.2 limit only counts if there's no other. Just under 49 Hz it suggests 10%, which may settle as
+  little as 0.02 Hz away.
+- It suggests no valve for a dead grid, or one below about 48.82 Hz, which no valve holds. In the last
+  0.0004 Hz above that edge, its 10% may only join a rotor that comes from below.
 - A refused `close` doesn't call off a `sync`.
 - Each house chooses afresh once in 4 s, so a `lamps` order takes that long to reach them all. Houses
   go on choosing while they're dark. Their choices depend on the seed and the priority on the

@@ -173,6 +173,9 @@ tested, except where a rule says otherwise.
 - **The pull.** The pulls that are worked out between the machines cancel, to within 0.006% of the
   grid's rating, so they make no power of their own. How a pull then changes a rotor's speed is only
   tested.
+- **Advice.** Beside a grid at 48.85 to 50.8 Hz, take the valve that's suggested, or the present one if
+  none is. Either it's 100%, for a rotor that's too slow and below 49 Hz, or any speed at which its
+  steam balances friction is 0.02 to 0.2 Hz from the grid's. That the rotor gets there is only tested.
 - **Memory.** Running the station, orders and answers included, never allocates or frees memory.
   Reading the script and printing do.
 
@@ -188,7 +191,7 @@ tested, except where a rule says otherwise.
 - Reading scripts and options, including which generator a name stands for.
 - The names, figures and wording that the log prints, the panel, and all of `--watch`.
 - How houses choose.
-- That following the panel's advice gets a generator onto a steady grid.
+- That following the panel's advice gets a generator onto a steady grid of 48.85 Hz or more within 90 s.
 - That a run ends, and doesn't fail one of the checks below.
 
 ## What's checked at run time
