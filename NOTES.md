@@ -34,6 +34,8 @@ before a shortage parts the two, or once both are back. To allow it, another rul
 13. An order or an event never goes with a different district from the one that it names.
 14. A visitor who follows the panel gets a generator onto a steady grid of 48.85 Hz or more within
     90 s, whatever its valve was. That includes leaving the valve alone when the panel suggests none.
+15. At any one moment, a speed reads the same wherever it's printed, and no figure that has broken a
+    limit is printed as the limit.
 
 ## Other rules that a user would notice
 - Close enough to join is within 0.2 Hz and 10° of the grid. A dead grid has no speed or phase to
@@ -78,7 +80,11 @@ before a shortage parts the two, or once both are back. To allow it, another rul
 - Each house chooses afresh once in 4 s, so a `lamps` order takes that long to reach them all. Houses
   go on choosing while they're dark. Their choices depend on the seed and the priority on the
   district's own line, whatever is swapped later.
-- Figures are rounded to the nearest, but one that has broken a limit is never printed as the limit.
+- Figures are rounded to the nearest, except by rule 15. A speed just below 40, 48.5 or 49 Hz, or just
+  above 51 Hz, prints as 39.99, 48.49, 48.99 or 51.01, on or off the grid, and with the grid live or
+  dead. A difference that's just beyond its limit prints as 0.21 Hz or 10.1°.
+- On the dial of a generator that's off the grid, a phase just beyond 10° prints as 11° or -11°. Needles
+  and a connected generator's phase always go to the nearest.
 - A name is one word without `#` or control characters. Case matters, and no two things share a name.
   No name is reserved.
 - A script needs a generator, but no district. An `at` order after `at TIME end` is a mistake.

@@ -2,7 +2,7 @@
 import unicode
 import ./advice
 import ./district { District }
-import ./generator { Generator, full_steam, rated_speed }
+import ./generator { Generator, Switch, full_steam, rated_speed }
 import ./grid { Grid }
 import ./rotor { Speed, centihertz, turn }
 import ./station { Station }
@@ -92,6 +92,13 @@ fn speed_dial(speed: Speed) -> Text {
 // The middle cell is the 10° on either side within which a switch may close.
 fn phase_dial(angle: Int) -> Text { dial(angle, turn / 18, 9) }
 
+// A phase that keeps a switch from closing is never rounded back onto the limit.
+fn whole_degrees(gap: Difference, switch: Switch) -> Int {
+  rounded = nearest(gap.angle * 360, turn)
+  has_broken_limit = switch != :closed and not gap.is_phase_close()
+  if has_broken_limit and rounded.abs() == 10 { rounded + rounded.sign() } else { rounded }
+}
+
 fn nearest(numerator: Int, denominator: Int) -> Int {
   (numerator + denominator / 2).floor_div(denominator)
 }
@@ -102,9 +109,9 @@ fn Panel.grid_row(self, demand: Size) -> Text {
 }
 
 fn Panel.generator_row(self, machine: Generator, demand: Size) -> Text {
-  angle = @reading.map(live => Difference.of(machine, live).angle)
-  phase = angle.map(ahead => phase_dial(ahead)) else " ".repeat(19)
-  degrees = angle.map(ahead => "{nearest(ahead * 360, turn)}°") else ""
+  difference = @reading.map(live => Difference.of(machine, live))
+  phase = difference.map(gap => phase_dial(gap.angle)) else " ".repeat(19)
+  degrees = difference.map(gap => "{whole_degrees(gap, machine.switch)}°") else ""
   gives = if machine.switch == :closed and @reading is some(live) {
     "{nearest((live.lamp_torque(demand) + live.pull(machine)) * machine.rating, full_steam)} W"
   } else {

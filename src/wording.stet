@@ -1,8 +1,8 @@
 // Puts the station's events and figures into a visitor's words.
 import ./agenda { Answer }
 import ./district { District }
-import ./generator { Fault, rated_speed }
-import ./rotor { ticks_per_second, turn }
+import ./generator { Fault }
+import ./rotor { Speed, ticks_per_second, turn }
 import ./rulebook { Rule }
 import ./station { Entry, Station }
 import ./sync { Difference, Mismatch }
@@ -17,8 +17,18 @@ fn figure(value: F64, places: Int, broken_limit: F64?) -> Text {
   (if value < limit { limit - step } else { limit + step }).to_fixed(places)
 }
 
-pub fn hertz(speed: Int, broken_limit: F64? = none) -> Text {
-  "{figure(F64(speed * ticks_per_second) / F64(turn), 2, broken_limit)} Hz"
+fn in_hertz(counts: Int) -> F64 { F64(counts * ticks_per_second) / F64(turn) }
+
+// A generator's or the grid's speed. It heeds every limit, so that it reads the same everywhere.
+pub fn hertz(speed: Speed) -> Text {
+  value = in_hertz(speed)
+  broken_limit = if value > 51.0 {
+    51.0
+  } else {
+    [40.0, 48.5, 49.0].first_where(low => value < low)
+  }
+
+  "{figure(value, 2, broken_limit)} Hz"
 }
 
 pub fn seconds(ticks: Size) -> Text {
@@ -30,8 +40,8 @@ fn degrees(angle: Int, broken_limit: F64?) -> Text {
 }
 
 pub fn slip_text(gap: Difference) -> Text {
-  amount = hertz(gap.slip.abs(), if gap.is_speed_close() { none } else { 0.2 })
-  "{amount} {if gap.slip < 0 { "slow" } else { "fast" }}"
+  amount = figure(in_hertz(gap.slip.abs()), 2, if gap.is_speed_close() { none } else { 0.2 })
+  "{amount} Hz {if gap.slip < 0 { "slow" } else { "fast" }}"
 }
 
 fn angle_text(gap: Difference) -> Text {
@@ -42,10 +52,7 @@ fn angle_text(gap: Difference) -> Text {
 // Names only what's outside its limit, since that's what the visitor has to change.
 pub fn mismatch_text(mismatch: Mismatch) -> Text {
   match mismatch {
-    :cannot_start(speed) => {
-      broken_limit = if speed < rated_speed { 49.0 } else { 51.0 }
-      "at {hertz(speed, broken_limit)}, and a dead grid needs 49 to 51 Hz"
-    }
+    :cannot_start(speed) => "at {hertz(speed)}, and a dead grid needs 49 to 51 Hz"
     :out_of_step(difference) => {
       var faults = List<Text>()
       if not difference.is_speed_close() { faults.push("{slip_text(difference)} (limit 0.2)") }
@@ -60,7 +67,7 @@ pub fn shortage_text(cause: Shortage) -> Text {
     :dead_grid => "no generator on the grid"
     :overload(demand, rating) => "overload, {demand} W of lamps on generators rated {rating} W"
     :slowed(demand, supply, speed) =>
-      "supply short, {supply} W for {demand} W of lamps, at {hertz(speed, broken_limit: 48.5)}"
+      "supply short, {supply} W for {demand} W of lamps, at {hertz(speed)}"
   }
 }
 
@@ -68,13 +75,13 @@ pub fn hold_text(hold: Hold) -> Text {
   match hold {
     :dead_grid => "no generator on the grid"
     :too_little(demand, supply) => "it would take {demand} W in all, and the supply is {supply} W"
-    :too_slow(speed) => "the grid is at {hertz(speed, broken_limit: 49.0)}, and has to reach 49 Hz"
+    :too_slow(speed) => "the grid is at {hertz(speed)}, and has to reach 49 Hz"
   }
 }
 
 fn fault_text(cause: Fault) -> Text {
   match cause {
-    :stalled(speed) => "stalled at {hertz(speed, broken_limit: 40.0)}"
+    :stalled(speed) => "stalled at {hertz(speed)}"
     :motored => "out of steam, and driven as a motor by the others"
   }
 }
