@@ -1,14 +1,7 @@
 # Notes
 
 ## Open questions
-**What should a `swap` of a connected district with a dark one do?** For now it's refused, with a line
-in the log, and nothing changes. The ticket makes no such exception, but trading those numbers would
-leave a district dark while a less important one is connected, against rule 2. So a visitor has to swap
-before a shortage parts the two, or once both are back. To allow it, another rule has to give way:
-- Cut off the connected one, and all that are lit below it. That can break rule 3, and needs a new
-  cause of a trip.
-- Or connect the dark one at once, and all that then outrank the other, and let the relays shed the
-  excess. That skips the 2 s wait, and can overload the grid.
+None.
 
 ## Rules that must always hold
 1. A generator's switch never closes unless its speed and phase are close to the grid's, and it isn't
@@ -36,6 +29,8 @@ before a shortage parts the two, or once both are back. To allow it, another rul
     90 s, whatever its valve was. That includes leaving the valve alone when the panel suggests none.
 15. At any one moment, a speed reads the same wherever it's printed, and no figure that has broken a
     limit is printed as the limit.
+16. A swap of a connected district with a dark one is refused, with a line in the log, and changes
+    nothing. It would break rule 2.
 
 ## Other rules that a user would notice
 - Close enough to join is within 0.2 Hz and 10° of the grid. A dead grid has no speed or phase to

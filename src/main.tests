@@ -608,6 +608,42 @@ test "a connected district can't swap with a dark one, and the wait runs on" wit
   )
 }
 
+test "a refusal goes by where earlier swaps have put the two districts" with scenarios {
+  expect_log(
+    """
+      generator Geysir 30W
+      district Hospital 10 houses priority 1
+      district Harbour 12 houses priority 2
+      district Suburb 20 houses priority 3
+      district Farms 8 houses priority 4
+      at 0s lamps Hospital 100%
+      at 0s lamps Harbour 100%
+      at 0s lamps Suburb 100%
+      at 0s lamps Farms 100%
+      at 0s valve Geysir 100%
+      at 0s sync Geysir
+      at 10s swap Hospital Harbour
+      at 11s swap Suburb Farms
+      at 12s swap Suburb Hospital
+      at 20s end
+      """,
+    """
+      tick 0      Hospital: 100% of houses want light
+      tick 0      Harbour: 100% of houses want light
+      tick 0      Suburb: 100% of houses want light
+      tick 0      Farms: 100% of houses want light
+      tick 0      Geysir: valve set to 100%
+      tick 0      Geysir: waiting to match the grid
+      tick 4818   Geysir: switch closed, and the grid is live
+      tick 6818   Hospital: connected
+      tick 8818   Harbour: connected
+      tick 10000  Hospital: priority set to 2, and Harbour's to 1
+      tick 11000  Suburb: priority set to 4, and Farms's to 3
+      tick 12000  REFUSED Hospital: can't swap while it's connected and Suburb is dark
+      """,
+  )
+}
+
 test "a swap goes before its tick's relays, and undoing it doesn't give back the wait"
     with scenarios {
   expect_four_districts(
