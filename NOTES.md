@@ -78,8 +78,8 @@ None.
 - Figures are rounded to the nearest, except by rule 15. A speed just below 40, 48.5 or 49 Hz, or just
   above 51 Hz, prints as 39.99, 48.49, 48.99 or 51.01, on or off the grid, and with the grid live or
   dead. A difference that's just beyond its limit prints as 0.21 Hz or 10.1°.
-- On the dial of a generator that's off the grid, a phase just beyond 10° prints as 11° or -11°. Needles
-  and a connected generator's phase always go to the nearest.
+- On the dial of a generator that's off the grid, a phase just beyond 10° prints as 11° or -11°.
+  Needles and a connected generator's phase always go to the nearest.
 - A name is one word without `#` or control characters. Case matters, and no two things share a name.
   No name is reserved.
 - A script needs a generator, but no district. An `at` order after `at TIME end` is a mistake.

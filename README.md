@@ -100,7 +100,8 @@ lines to run up a standby machine, join it and relight the town.
 
 - **Speeds** go from 1Hz to 60Hz, with up to two decimals, and `the grid` may stand for NAME. They're
   read unrounded, once each tick's switching is done. Nothing crosses at tick 0, and the grid only
-  crosses if it's live at both readings, so a grid that dies hasn't fallen below anything.
+  crosses if it's live at both readings, so a grid that dies hasn't fallen below anything. A
+  standby therefore needs a `trips` line too, such as `when Hospital trips then valve Hekla 100%`.
 - **On an answer's tick,** `at` orders go first, then answers in the order of their lines, and then
   the relays. What an answer causes can be answered in turn.
 - **From its event until its order is given,** a line ignores further events.
@@ -130,7 +131,8 @@ tick 33985  Hekla: valve set to 100%
   10%.
 - **A machine with its valve shut is a burden** until it leaves the grid. Its friction counts against
   the supply, so districts may trip before it does. A very large one may never count as driven, and
-  drags the others down until they all stall. So `open` a very large machine first, and then shut its
+  drags the others down until they all stall. With its valve nearly shut, it can keep the town dark
+  without ever tripping, until it's opened. So `open` a very large machine first, and then shut its
   valve.
 - **Lamps** are `█` when bright, and flicker through `▓▒░` as the grid slows or its machines swing.
   `·` is switched off, and `_` has no power.

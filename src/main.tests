@@ -1010,3 +1010,63 @@ test "a speed that's just above 51 Hz or below 40 Hz doesn't read as that figure
     expect run_command("- --dials 100s", input: input) == CommandResult { stdout }
   })
 }
+
+test "a very large machine with its valve nearly shut keeps the town dark until it's opened"
+    with scenarios {
+  expect_log(
+    """
+      generator Large 10000W
+      generator Small 50W
+      district Hospital 7 houses priority 1
+      at 0s lamps Hospital 100%
+      at 0s valve Large 100%
+      at 0s valve Small 100%
+      at 0s sync Large
+      at 0s sync Small
+      at 20s valve Large 9%
+      at 600s open Large
+      at 610s end
+      """,
+    """
+      tick 0      Hospital: 100% of houses want light
+      tick 0      Large: valve set to 100%
+      tick 0      Small: valve set to 100%
+      tick 0      Large: waiting to match the grid
+      tick 0      Small: waiting to match the grid
+      tick 4818   Large: switch closed, and the grid is live
+      tick 4818   Small: switch closed, 0.00 Hz fast and 0.0° ahead
+      tick 6818   Hospital: connected
+      tick 20000  Large: valve set to 9%
+      tick 33306  TRIP Hospital: supply short, 0 W for 7 W of lamps, at 48.49 Hz
+      tick 600000 Large: switch open
+      tick 602425 Hospital: connected
+      """,
+  )
+}
+
+test "a standby hears of a grid that dies by its trips line, and not by the grid's speed"
+    with scenarios {
+  expect_log(
+    """
+      generator Geysir 30W
+      generator Hekla 30W
+      district Hospital 7 houses priority 1
+      when the grid falls below 49Hz then valve Hekla 100%
+      when Hospital trips then valve Hekla 100%
+      at 0s valve Geysir 100%
+      at 0s sync Geysir
+      at 10s open Geysir
+      at 11s end
+      """,
+    """
+      tick 0      Geysir: valve set to 100%
+      tick 0      Geysir: waiting to match the grid
+      tick 4818   Geysir: switch closed, and the grid is live
+      tick 6818   Hospital: connected
+      tick 10000  Geysir: switch open
+      tick 10000  TRIP Hospital: no generator on the grid
+      tick 10001  WHEN Hospital trips (line 5, tick 10000)
+      tick 10001  Hekla: valve set to 100%
+      """,
+  )
+}
