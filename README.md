@@ -175,9 +175,10 @@ tested, except where a rule says otherwise.
 - **The pull.** The pulls that are worked out between the machines cancel, to within 0.006% of the
   grid's rating, so they make no power of their own. How a pull then changes a rotor's speed is only
   tested.
-- **Advice.** Beside a grid at 48.85 to 50.8 Hz, take the valve that's suggested, or the present one if
-  none is. Either it's 100%, for a rotor that's too slow and below 49 Hz, or any speed at which its
-  steam balances friction is 0.02 to 0.2 Hz from the grid's. That the rotor gets there is only tested.
+- **Advice.** For a generator that can't yet join a grid at 48.85 to 50.8 Hz, take the valve that's
+  suggested, or the present one if none is. Either it's 100%, for a rotor that's too slow and below
+  49 Hz, or any speed at which its steam balances friction is 0.02 to 0.2 Hz from the grid's. That the
+  panel prints this advice, and that the rotor then gets there and joins, are only tested.
 - **Memory.** Running the station, orders and answers included, never allocates or frees memory.
   Reading the script and printing do.
 
