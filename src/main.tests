@@ -28,6 +28,38 @@ fn with_tool(scene: fn()) {
   scenarios.run(main, autostart: false, files: [("short", short_script)], scene)
 }
 
+// Runs a script with these options, and expects all that it prints.
+fn expect_output(options: Str, script: Str, stdout: Str) {
+  with_tool(() => {
+    expect run_command("- {options}", input: script) == CommandResult { stdout }
+  })
+}
+
+fn expect_log(script: Str, log: Str) { expect_output("--log-only", script, "{log}\n") }
+
+// Expects the log and the last panel, of a run that's too short to have another.
+fn expect_last_panel(script: Str, output: Str) {
+  expect_output("--dials 100s", script, "{output}\n\n")
+}
+
+fn expect_mistake(script: Str, line: Int, message: Str) {
+  with_tool(() => {
+    expect run_command("- --log-only", input: script)
+      == CommandResult { exit_code: 1, stderr: "powerstation: -:{line}: {message}\n" }
+  })
+}
+
+// The lines that several scripts begin with, and the log that they all begin with.
+data Prologue { script: Text, log: Text }
+
+fn Prologue.expect_log(self, orders: Str, log: Str) {
+  expect_log("{@script}\n{orders}", "{@log}\n{log}")
+}
+
+fn Prologue.expect_last_panel(self, orders: Str, output: Str) {
+  expect_last_panel("{@script}\n{orders}", "{@log}\n{output}")
+}
+
 test "a script is read from a file or from standard input" with scenarios {
   with_tool(() => {
     expect run_command("short --log-only") == CommandResult { stdout: short_log }
@@ -236,12 +268,6 @@ test "the example tells the story that its comments promise" with scenarios {
   })
 }
 
-fn expect_log(input: Str, log: Str) {
-  with_tool(() => {
-    expect run_command("- --log-only", input: input) == CommandResult { stdout: "{log}\n" }
-  })
-}
-
 test "a line ignores events until its order is given, and a late answer is dropped" with scenarios {
   expect_log(
     """
@@ -363,9 +389,7 @@ const cut_short_output = """
   """
 
 test "an answered end lets its tick finish, and draws the dials" with scenarios {
-  with_tool(() => {
-    expect run_command("-", input: cut_short) == CommandResult { stdout: cut_short_output }
-  })
+  expect_output("", cut_short, cut_short_output)
 }
 
 test "watching shows the answers, and stops at an answered end" with scenarios {
@@ -455,19 +479,16 @@ test "a speed is answered as it crosses, and not when the grid starts or dies" w
 }
 
 test "a mistake in a rule is reported with its line, before anything runs" with scenarios {
-  with_tool(() => {
-    (rule, message) = each(
-      ("when D falls below 49Hz then valve A 100%", "D is a district, and has no speed"),
-      ("when A joins then after 0s valve A 100%", "0s isn't a delay of at least 0.001s"),
-      (
-        "once A rises above 49.125Hz then sync A",
-        "49.125Hz isn't a speed from 1Hz to 60Hz, with up to two decimals",
-      ),
-    )
-    input = "generator A 30W\ndistrict D 10 houses priority 1\nat 10s end\n{rule}\n"
-    expect run_command("- --log-only", input: input)
-      == CommandResult { exit_code: 1, stderr: "powerstation: -:4: {message}\n" }
-  })
+  (rule, message) = each(
+    ("when D falls below 49Hz then valve A 100%", "D is a district, and has no speed"),
+    ("when A joins then after 0s valve A 100%", "0s isn't a delay of at least 0.001s"),
+    (
+      "once A rises above 49.125Hz then sync A",
+      "49.125Hz isn't a speed from 1Hz to 60Hz, with up to two decimals",
+    ),
+  )
+  cast = "generator A 30W\ndistrict D 10 houses priority 1"
+  expect_mistake("{cast}\nat 10s end\n{rule}\n", 4, message)
 }
 
 const standby: [u8] = embed "../examples/standby.txt"
@@ -489,37 +510,33 @@ test "the standby example relights the town by itself, whatever the seed" with s
   })
 }
 
-const four_districts = """
-  generator Geysir 60W
-  district Hospital 10 houses priority 1
-  district Harbour 15 houses priority 2
-  district OldTown 12 houses priority 3
-  district Suburb 8 houses priority 4
-  at 0s lamps Hospital 100%
-  at 0s lamps Harbour 100%
-  at 0s lamps OldTown 100%
-  at 0s lamps Suburb 100%
-  at 0s valve Geysir 100%
-  at 0s sync Geysir
-  """
-
-const four_districts_log = """
-  tick 0      Hospital: 100% of houses want light
-  tick 0      Harbour: 100% of houses want light
-  tick 0      OldTown: 100% of houses want light
-  tick 0      Suburb: 100% of houses want light
-  tick 0      Geysir: valve set to 100%
-  tick 0      Geysir: waiting to match the grid
-  tick 4818   Geysir: switch closed, and the grid is live
-  """
-
-// Expects the log after the grid has started.
-fn expect_four_districts(orders: Str, log: Str) {
-  expect_log("{four_districts}\n{orders}", "{four_districts_log}\n{log}")
+const four_districts = Prologue {
+  script: """
+    generator Geysir 60W
+    district Hospital 10 houses priority 1
+    district Harbour 15 houses priority 2
+    district OldTown 12 houses priority 3
+    district Suburb 8 houses priority 4
+    at 0s lamps Hospital 100%
+    at 0s lamps Harbour 100%
+    at 0s lamps OldTown 100%
+    at 0s lamps Suburb 100%
+    at 0s valve Geysir 100%
+    at 0s sync Geysir
+    """,
+  log: """
+    tick 0      Hospital: 100% of houses want light
+    tick 0      Harbour: 100% of houses want light
+    tick 0      OldTown: 100% of houses want light
+    tick 0      Suburb: 100% of houses want light
+    tick 0      Geysir: valve set to 100%
+    tick 0      Geysir: waiting to match the grid
+    tick 4818   Geysir: switch closed, and the grid is live
+    """,
 }
 
 test "trips and reconnections follow the swapped numbers" with scenarios {
-  expect_four_districts(
+  four_districts.expect_log(
     """
       at 20s swap Harbour Suburb
       at 22s valve Geysir 50%
@@ -543,7 +560,7 @@ test "trips and reconnections follow the swapped numbers" with scenarios {
 }
 
 test "only a swap that changes the next district starts the wait again" with scenarios {
-  expect_four_districts(
+  four_districts.expect_log(
     """
       at 5.5s swap OldTown Suburb
       at 7.5s swap OldTown Harbour
@@ -563,7 +580,7 @@ test "only a swap that changes the next district starts the wait again" with sce
 }
 
 test "a swap can be an answer, and events and lamps orders go with the name" with scenarios {
-  expect_four_districts(
+  four_districts.expect_log(
     """
       once Suburb joins then after 1s swap Suburb Harbour
       when Harbour trips then lamps Harbour 0%
@@ -593,7 +610,7 @@ test "a swap can be an answer, and events and lamps orders go with the name" wit
 }
 
 test "a connected district can't swap with a dark one, and the wait runs on" with scenarios {
-  expect_four_districts(
+  four_districts.expect_log(
     """
       at 7s swap Hospital Harbour
       at 8.818s swap Suburb Hospital
@@ -646,7 +663,7 @@ test "a refusal goes by where earlier swaps have put the two districts" with sce
 
 test "a swap goes before its tick's relays, and undoing it doesn't give back the wait"
     with scenarios {
-  expect_four_districts(
+  four_districts.expect_log(
     """
       at 8.818s swap Harbour Suburb
       at 8.818s swap Harbour Suburb
@@ -705,8 +722,9 @@ test "swaps add up, whatever the numbers and the names" with scenarios {
 }
 
 test "the panel lists districts by their new numbers, each with its own lamps" with scenarios {
-  with_tool(() => {
-    input = """
+  expect_output(
+    "--dials 20s --seed 7",
+    """
       generator Geysir 60W
       district Hospital 10 houses priority 1
       district Harbour 15 houses priority 2
@@ -717,8 +735,8 @@ test "the panel lists districts by their new numbers, each with its own lamps" w
       at 12s swap Hospital Suburb
       at 13s lamps Hospital 80%
       at 20s end
-      """
-    stdout = """
+      """,
+    """
       tick 0      Suburb: 30% of houses want light
       tick 0      Geysir: valve set to 100%
       tick 0      Geysir: waiting to match the grid
@@ -739,50 +757,54 @@ test "the panel lists districts by their new numbers, each with its own lamps" w
       Hospital  █ █ · █ █ █ █ █ █ █                                                9 W
 
 
-      """
-    expect run_command("- --dials 20s --seed 7", input: input) == CommandResult { stdout }
-  })
+      """,
+  )
 }
 
 test "a mistake in a swap is reported with its line" with scenarios {
-  with_tool(() => {
-    (line, message) = each(
-      ("at 1s swap A G", "no district is named G"),
-      ("when G joins then swap B B", "B can't swap with itself"),
-      (
-        "at 1s swap A",
-        "an order is valve NAME 50%, close NAME, sync NAME, open NAME, lamps NAME 50%, swap NAME NAME or end",
-      ),
-    )
-    cast = "generator G 50W\ndistrict A 5 houses priority 1\ndistrict B 5 houses priority 2"
-    expect run_command("- --log-only", input: "{cast}\n{line}\nat 10s end\n")
-      == CommandResult { exit_code: 1, stderr: "powerstation: -:4: {message}\n" }
-  })
+  (line, message) = each(
+    ("at 1s swap A G", "no district is named G"),
+    ("when G joins then swap B B", "B can't swap with itself"),
+    (
+      "at 1s swap A",
+      "an order is valve NAME 50%, close NAME, sync NAME, open NAME, lamps NAME 50%, swap NAME NAME or end",
+    ),
+  )
+  cast = "generator G 50W\ndistrict A 5 houses priority 1\ndistrict B 5 houses priority 2"
+  expect_mistake("{cast}\n{line}\nat 10s end\n", 4, message)
+}
+
+// Geysir holds the grid at 49.27 Hz, and Hekla runs up beside it.
+const slow_grid = Prologue {
+  script: """
+    generator Geysir 30W
+    generator Hekla 30W
+    district Town 10 houses priority 1
+    at 0s lamps Town 100%
+    at 0s valve Geysir 100%
+    at 0s sync Geysir
+    at 10s valve Geysir 50%
+    at 20s valve Hekla 100%
+    """,
+  log: """
+    tick 0      Town: 100% of houses want light
+    tick 0      Geysir: valve set to 100%
+    tick 0      Geysir: waiting to match the grid
+    tick 4818   Geysir: switch closed, and the grid is live
+    tick 6818   Town: connected
+    tick 10000  Geysir: valve set to 50%
+    tick 20000  Hekla: valve set to 100%
+    """,
 }
 
 test "a valve that settles just beyond 0.2 Hz gets advice" with scenarios {
-  with_tool(() => {
-    input = """
-      generator Geysir 30W
-      generator Hekla 30W
-      district Town 10 houses priority 1
-      at 0s lamps Town 100%
-      at 0s valve Geysir 100%
-      at 0s sync Geysir
-      at 10s valve Geysir 50%
-      at 20s valve Hekla 100%
+  slow_grid.expect_last_panel(
+    """
       at 30s valve Hekla 13%
       at 30s sync Hekla
       at 60s end
-      """
-    stdout = """
-      tick 0      Town: 100% of houses want light
-      tick 0      Geysir: valve set to 100%
-      tick 0      Geysir: waiting to match the grid
-      tick 4818   Geysir: switch closed, and the grid is live
-      tick 6818   Town: connected
-      tick 10000  Geysir: valve set to 50%
-      tick 20000  Hekla: valve set to 100%
+      """,
+    """
       tick 30000  Hekla: valve set to 13%
       tick 30000  Hekla: waiting to match the grid
 
@@ -794,36 +816,41 @@ test "a valve that settles just beyond 0.2 Hz gets advice" with scenarios {
                 waiting: 0.21 Hz fast; try the valve at 12%
 
       Town      █ ▓ ▓ █ █ ▓ ▓ █ █ ▓                                               10 W
+      """,
+  )
+}
 
-
-      """
-    expect run_command("- --dials 100s", input: input) == CommandResult { stdout }
-  })
+// Geysir holds the grid at 50.43 Hz, and Hekla runs up beside it.
+const fast_grid = Prologue {
+  script: """
+    generator Geysir 50W
+    generator Hekla 30W
+    district Town 5 houses priority 1
+    at 0s lamps Town 100%
+    at 0s valve Geysir 100%
+    at 0s sync Geysir
+    at 10s valve Geysir 70%
+    at 20s valve Hekla 100%
+    """,
+  log: """
+    tick 0      Town: 100% of houses want light
+    tick 0      Geysir: valve set to 100%
+    tick 0      Geysir: waiting to match the grid
+    tick 4818   Geysir: switch closed, and the grid is live
+    tick 6818   Town: connected
+    tick 10000  Geysir: valve set to 70%
+    tick 20000  Hekla: valve set to 100%
+    """,
 }
 
 test "a wide valve that settles just beyond 0.2 Hz of a fast grid gets advice" with scenarios {
-  with_tool(() => {
-    input = """
-      generator Geysir 50W
-      generator Hekla 30W
-      district Town 5 houses priority 1
-      at 0s lamps Town 100%
-      at 0s valve Geysir 100%
-      at 0s sync Geysir
-      at 10s valve Geysir 70%
-      at 20s valve Hekla 100%
+  fast_grid.expect_last_panel(
+    """
       at 30s valve Hekla 54%
       at 30s sync Hekla
       at 60s end
-      """
-    stdout = """
-      tick 0      Town: 100% of houses want light
-      tick 0      Geysir: valve set to 100%
-      tick 0      Geysir: waiting to match the grid
-      tick 4818   Geysir: switch closed, and the grid is live
-      tick 6818   Town: connected
-      tick 10000  Geysir: valve set to 70%
-      tick 20000  Hekla: valve set to 100%
+      """,
+    """
       tick 30000  Hekla: valve set to 54%
       tick 30000  Hekla: waiting to match the grid
 
@@ -835,37 +862,19 @@ test "a wide valve that settles just beyond 0.2 Hz of a fast grid gets advice" w
                 waiting: 0.21 Hz fast; try the valve at 45%
 
       Town      █ █ █ █ █                                                          5 W
-
-
-      """
-    expect run_command("- --dials 100s", input: input) == CommandResult { stdout }
-  })
+      """,
+  )
 }
 
 test "the valve that's advised for that fast grid joins it" with scenarios {
-  expect_log(
+  fast_grid.expect_log(
     """
-      generator Geysir 50W
-      generator Hekla 30W
-      district Town 5 houses priority 1
-      at 0s lamps Town 100%
-      at 0s valve Geysir 100%
-      at 0s sync Geysir
-      at 10s valve Geysir 70%
-      at 20s valve Hekla 100%
       at 30s valve Hekla 54%
       at 30s sync Hekla
       at 60s valve Hekla 45%
       at 150s end
       """,
     """
-      tick 0      Town: 100% of houses want light
-      tick 0      Geysir: valve set to 100%
-      tick 0      Geysir: waiting to match the grid
-      tick 4818   Geysir: switch closed, and the grid is live
-      tick 6818   Town: connected
-      tick 10000  Geysir: valve set to 70%
-      tick 20000  Hekla: valve set to 100%
       tick 30000  Hekla: valve set to 54%
       tick 30000  Hekla: waiting to match the grid
       tick 60000  Hekla: valve set to 45%
@@ -875,14 +884,15 @@ test "the valve that's advised for that fast grid joins it" with scenarios {
 }
 
 test "a dial reads 48.99 Hz until its generator may start the grid" with scenarios {
-  with_tool(() => {
-    input = """
+  expect_output(
+    "--dials 4817ms",
+    """
       generator G 30W
       at 0s valve G 100%
       at 4.817s close G
       at 4.818s end
-      """
-    stdout = """
+      """,
+    """
       tick 0      G: valve set to 100%
       tick 4817   REFUSED G: at 48.99 Hz, and a dead grid needs 49 to 51 Hz
 
@@ -902,34 +912,18 @@ test "a dial reads 48.99 Hz until its generator may start the grid" with scenari
 
 
 
-      """
-    expect run_command("- --dials 4817ms", input: input) == CommandResult { stdout }
-  })
+      """,
+  )
 }
 
 test "a phase that keeps a generator waiting doesn't read 10° on its dial" with scenarios {
-  with_tool(() => {
-    input = """
-      generator Geysir 30W
-      generator Hekla 30W
-      district Town 10 houses priority 1
-      at 0s lamps Town 100%
-      at 0s valve Geysir 100%
-      at 0s sync Geysir
-      at 10s valve Geysir 50%
-      at 20s valve Hekla 100%
+  slow_grid.expect_last_panel(
+    """
       at 30s valve Hekla 12%
       at 30s sync Hekla
       at 35.952s end
-      """
-    stdout = """
-      tick 0      Town: 100% of houses want light
-      tick 0      Geysir: valve set to 100%
-      tick 0      Geysir: waiting to match the grid
-      tick 4818   Geysir: switch closed, and the grid is live
-      tick 6818   Town: connected
-      tick 10000  Geysir: valve set to 50%
-      tick 20000  Hekla: valve set to 100%
+      """,
+    """
       tick 30000  Hekla: valve set to 12%
       tick 30000  Hekla: waiting to match the grid
 
@@ -941,16 +935,13 @@ test "a phase that keeps a generator waiting doesn't read 10° on its dial" with
                 waiting: 10.4° behind (limit 10)
 
       Town      █ █ ▓ ▓ █ █ ▓ ▓ █ █                                               10 W
-
-
-      """
-    expect run_command("- --dials 100s", input: input) == CommandResult { stdout }
-  })
+      """,
+  )
 }
 
 test "the dials read the speed that a trip gives" with scenarios {
-  with_tool(() => {
-    input = """
+  expect_last_panel(
+    """
       generator G 30W
       district Town 20 houses priority 1
       at 0s lamps Town 100%
@@ -958,8 +949,8 @@ test "the dials read the speed that a trip gives" with scenarios {
       at 0s sync G
       at 10s valve G 70%
       at 10.923s end
-      """
-    stdout = """
+      """,
+    """
       tick 0      Town: 100% of houses want light
       tick 0      G: valve set to 100%
       tick 0      G: waiting to match the grid
@@ -975,24 +966,21 @@ test "the dials read the speed that a trip gives" with scenarios {
 
       Town      _ _ _ _ _ _ _ _ _ _ _ _ _ _ _ _ _ _ _ _                              -
                 dark: it would take 20 W in all, and the supply is 18 W
-
-
-      """
-    expect run_command("- --dials 100s", input: input) == CommandResult { stdout }
-  })
+      """,
+  )
 }
 
 test "a speed that's just above 51 Hz or below 40 Hz doesn't read as that figure" with scenarios {
-  with_tool(() => {
-    input = """
+  expect_last_panel(
+    """
       generator G 30W
       at 0s valve G 100%
       at 10s valve G 0%
       at 6.65s close G
       at 19.991s close G
       at 19.991s end
-      """
-    stdout = """
+      """,
+    """
       tick 0      G: valve set to 100%
       tick 6650   REFUSED G: at 51.01 Hz, and a dead grid needs 49 to 51 Hz
       tick 10000  G: valve set to 0%
@@ -1004,11 +992,8 @@ test "a speed that's just above 51 Hz or below 40 Hz doesn't read as that figure
       G         ◀─────────┼─────────┤ 39.99 Hz                               0%      -
                 open: at 39.99 Hz, and a dead grid needs 49 to 51 Hz
 
-
-
-      """
-    expect run_command("- --dials 100s", input: input) == CommandResult { stdout }
-  })
+      """,
+  )
 }
 
 test "a very large machine with its valve nearly shut keeps the town dark until it's opened"
