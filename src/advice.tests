@@ -1,4 +1,6 @@
+import server/scenarios
 import ./grid { Grid }
+import ./main { Prologue }
 import ./rotor { Phase, centihertz }
 
 fn advised(valve: Percent, hundredths: u16, grid_hundredths: u16) -> Percent? {
@@ -78,4 +80,113 @@ test "following the advice joins any grid of 48.85 Hz or more, whatever the valv
 ) {
   set_time_limit(120s)
   expect joins_in_time(retrimmed(earlier, valve, phase), grid_speed, ticks_per_look)
+}
+
+// Geysir holds the grid at 49.27 Hz, and Hekla runs up beside it.
+pub const slow_grid = Prologue {
+  script: """
+    generator Geysir 30W
+    generator Hekla 30W
+    district Town 10 houses priority 1
+    at 0s lamps Town 100%
+    at 0s valve Geysir 100%
+    at 0s sync Geysir
+    at 10s valve Geysir 50%
+    at 20s valve Hekla 100%
+    """,
+  log: """
+    tick 0      Town: 100% of houses want light
+    tick 0      Geysir: valve set to 100%
+    tick 0      Geysir: waiting to match the grid
+    tick 4818   Geysir: switch closed, and the grid is live
+    tick 6818   Town: connected
+    tick 10000  Geysir: valve set to 50%
+    tick 20000  Hekla: valve set to 100%
+    """,
+}
+
+test "a valve that settles just beyond 0.2 Hz gets advice" with scenarios {
+  slow_grid.expect_last_panel(
+    """
+      at 30s valve Hekla 13%
+      at 30s sync Hekla
+      at 60s end
+      """,
+    """
+      tick 30000  Hekla: valve set to 13%
+      tick 30000  Hekla: waiting to match the grid
+
+      ── 60.000 s ────────────────────────────────────────────────────────────────────
+                48        50        52          behind   0    ahead       valve  gives
+      Grid      ├─────●───┼─────────┤ 49.27 Hz  10 W of lamps on 12 W of supply
+      Geysir    ├─────●───┼─────────┤ 49.27 Hz  ├────────●────────┤    0°   50%   10 W
+      Hekla     ├──────●──┼─────────┤ 49.47 Hz  ├────────┼───●────┤   79°   13%      -
+                waiting: 0.21 Hz fast; try the valve at 12%
+
+      Town      █ ▓ ▓ █ █ ▓ ▓ █ █ ▓                                               10 W
+      """,
+  )
+}
+
+// Geysir holds the grid at 50.43 Hz, and Hekla runs up beside it.
+const fast_grid = Prologue {
+  script: """
+    generator Geysir 50W
+    generator Hekla 30W
+    district Town 5 houses priority 1
+    at 0s lamps Town 100%
+    at 0s valve Geysir 100%
+    at 0s sync Geysir
+    at 10s valve Geysir 70%
+    at 20s valve Hekla 100%
+    """,
+  log: """
+    tick 0      Town: 100% of houses want light
+    tick 0      Geysir: valve set to 100%
+    tick 0      Geysir: waiting to match the grid
+    tick 4818   Geysir: switch closed, and the grid is live
+    tick 6818   Town: connected
+    tick 10000  Geysir: valve set to 70%
+    tick 20000  Hekla: valve set to 100%
+    """,
+}
+
+test "a wide valve that settles just beyond 0.2 Hz of a fast grid gets advice" with scenarios {
+  fast_grid.expect_last_panel(
+    """
+      at 30s valve Hekla 54%
+      at 30s sync Hekla
+      at 60s end
+      """,
+    """
+      tick 30000  Hekla: valve set to 54%
+      tick 30000  Hekla: waiting to match the grid
+
+      ── 60.000 s ────────────────────────────────────────────────────────────────────
+                48        50        52          behind   0    ahead       valve  gives
+      Grid      ├─────────┼─●───────┤ 50.43 Hz  5 W of lamps on 30 W of supply
+      Geysir    ├─────────┼─●───────┤ 50.43 Hz  ├────────●────────┤    0°   70%    5 W
+      Hekla     ├─────────┼──●──────┤ 50.63 Hz  ├────────┼─●──────┤   43°   54%      -
+                waiting: 0.21 Hz fast; try the valve at 45%
+
+      Town      █ █ █ █ █                                                          5 W
+      """,
+  )
+}
+
+test "the valve that's advised for that fast grid joins it" with scenarios {
+  fast_grid.expect_log(
+    """
+      at 30s valve Hekla 54%
+      at 30s sync Hekla
+      at 60s valve Hekla 45%
+      at 150s end
+      """,
+    """
+      tick 30000  Hekla: valve set to 54%
+      tick 30000  Hekla: waiting to match the grid
+      tick 60000  Hekla: valve set to 45%
+      tick 66566  Hekla: switch closed, 0.13 Hz fast and 10.0° behind
+      """,
+  )
 }
