@@ -1,6 +1,6 @@
 import server/scenarios
 import ./grid { Grid }
-import ./main { Prologue }
+import ./main { Prologue, expect_output }
 import ./rotor { Phase, centihertz }
 
 fn advised(valve: Percent, hundredths: u16, grid_hundredths: u16) -> Percent? {
@@ -187,6 +187,58 @@ test "the valve that's advised for that fast grid joins it" with scenarios {
       tick 30000  Hekla: waiting to match the grid
       tick 60000  Hekla: valve set to 45%
       tick 66566  Hekla: switch closed, 0.13 Hz fast and 10.0° behind
+      """,
+  )
+}
+
+test "the advice stops on the tick that the grid is too slow for any valve" with scenarios {
+  expect_output(
+    "--dials 10742ms",
+    """
+      generator Geysir 30W
+      generator Hekla 30W
+      generator Katla 30W
+      district Town 20 houses priority 1
+      at 0s lamps Town 100%
+      at 0s valve Geysir 100%
+      at 0s sync Geysir
+      at 0s valve Hekla 100%
+      at 10s valve Geysir 74%
+      at 10.743s end
+      """,
+    """
+      tick 0      Town: 100% of houses want light
+      tick 0      Geysir: valve set to 100%
+      tick 0      Geysir: waiting to match the grid
+      tick 0      Hekla: valve set to 100%
+      tick 4818   Geysir: switch closed, and the grid is live
+      tick 6818   Town: connected
+      tick 10000  Geysir: valve set to 74%
+
+      ── 10.742 s ────────────────────────────────────────────────────────────────────
+                48        50        52          behind   0    ahead       valve  gives
+      Grid      ├───●─────┼─────────┤ 48.82 Hz  20 W of lamps on 19 W of supply
+      Geysir    ├───●─────┼─────────┤ 48.82 Hz  ├────────●────────┤    0°   74%   20 W
+      Hekla     ├─────────┼───●─────┤ 50.80 Hz  ├──●─────┼────────┤ -115°  100%      -
+                open: 1.98 Hz fast; try the valve at 10%
+      Katla     ◀─────────┼─────────┤  0.00 Hz  ├───●────┼────────┤ -108°    0%      -
+                open: 48.82 Hz slow; try the valve at 100%
+
+      Town      ▒ ▒ █ █ ▒ ▒ ▓ █ ▓ ▒ ▓ █ ▓ ▒ ▓ █ ▓ ▒ ▒ █                           20 W
+
+
+      ── 10.743 s ────────────────────────────────────────────────────────────────────
+                48        50        52          behind   0    ahead       valve  gives
+      Grid      ├───●─────┼─────────┤ 48.82 Hz  20 W of lamps on 19 W of supply
+      Geysir    ├───●─────┼─────────┤ 48.82 Hz  ├────────●────────┤    0°   74%   20 W
+      Hekla     ├─────────┼───●─────┤ 50.80 Hz  ├──●─────┼────────┤ -114°  100%      -
+                open: 1.98 Hz fast (limit 0.2) and 114.0° behind (limit 10)
+      Katla     ◀─────────┼─────────┤  0.00 Hz  ├──●─────┼────────┤ -126°    0%      -
+                open: 48.82 Hz slow (limit 0.2) and 125.7° behind (limit 10)
+
+      Town      ▓ ▒ ▓ █ ▓ ▒ ▓ █ ▓ ▒ ▒ █ █ ▒ ▒ ▓ █ ▓ ▒ ▓                           20 W
+
+
       """,
   )
 }

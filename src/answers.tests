@@ -240,3 +240,50 @@ test "a mistake in a rule is reported with its line, before anything runs" with 
   cast = "generator A 30W\ndistrict D 10 houses priority 1"
   expect_mistake("{cast}\nat 10s end\n{rule}\n", 4, message)
 }
+
+test "a when line on a standby's speed also fires on the grid, and starves it" with scenarios {
+  expect_log(
+    """
+      generator Geysir 40W
+      generator Hekla 30W
+      district Hospital 20 houses priority 1
+      district Suburb 25 houses priority 2
+      at 0s lamps Hospital 100%
+      at 0s lamps Suburb 0%
+      at 0s valve Geysir 100%
+      at 0s sync Geysir
+      at 12s lamps Suburb 100%
+      once Suburb trips then valve Hekla 100%
+      once Suburb trips then sync Hekla
+      when Hekla rises above 49.5Hz then valve Hekla 15%
+      when Hekla joins then valve Hekla 100%
+      at 60s end
+      """,
+    """
+      tick 0      Hospital: 100% of houses want light
+      tick 0      Suburb: 0% of houses want light
+      tick 0      Geysir: valve set to 100%
+      tick 0      Geysir: waiting to match the grid
+      tick 4818   Geysir: switch closed, and the grid is live
+      tick 6818   Hospital: connected
+      tick 8818   Suburb: connected
+      tick 12000  Suburb: 100% of houses want light
+      tick 15305  TRIP Suburb: supply short, 36 W for 40 W of lamps, at 48.49 Hz
+      tick 15306  WHEN Suburb trips (line 10, tick 15305)
+      tick 15306  Hekla: valve set to 100%
+      tick 15306  WHEN Suburb trips (line 11, tick 15305)
+      tick 15306  Hekla: waiting to match the grid
+      tick 20173  WHEN Hekla rises above 49.5Hz (line 12, tick 20172)
+      tick 20173  Hekla: valve set to 15%
+      tick 22816  Hekla: switch closed, 0.16 Hz fast and 10.0° behind
+      tick 22817  WHEN Hekla joins (line 13, tick 22816)
+      tick 22817  Hekla: valve set to 100%
+      tick 24817  Suburb: connected
+      tick 25714  WHEN Hekla rises above 49.5Hz (line 12, tick 25713)
+      tick 25714  Hekla: valve set to 15%
+      tick 26474  TRIP Suburb: supply short, 37 W for 45 W of lamps, at 48.49 Hz
+      tick 26833  WHEN Hekla rises above 49.5Hz (line 12, tick 26832)
+      tick 26833  Hekla: valve set to 15%
+      """,
+  )
+}

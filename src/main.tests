@@ -88,6 +88,20 @@ test "a bad script exits with 1 before anything runs, and one that can't be read
   })
 }
 
+test "of several mistakes, a declaration's is reported first, and then the end's" with scenarios {
+  expect_mistake(
+    "at 5s open Nobody\nat 9 end\ngenerator Geysir 30W\ngenerator Hekla 0W\n",
+    4,
+    "0W isn't a rating from 1W to 10000W",
+  )
+
+  expect_mistake(
+    "generator Geysir 30W\nwhen Nobody joins then end\nat 5s open Nobody\nat 9s end\nat 10s end\n",
+    5,
+    "there's already an end",
+  )
+}
+
 test "the dials are drawn among the log's lines, as often as asked and at the end" with scenarios {
   with_tool(() => {
     lines = run_command("short --dials 5s").stdout.lines().map(line => "{line.first_bytes(13)}")

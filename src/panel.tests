@@ -1,4 +1,6 @@
+import server/scenarios
 import ./generator { Percent, Rating, Switch }
+import ./main { expect_last_panel }
 import ./rulebook { Rulebook }
 import ./script
 import ./show { Show }
@@ -362,4 +364,51 @@ test "a dial only shows a phase beyond 10° as 10° if its generator is on the g
       expect panel.generator_row(machine, 0).contains(" {whole}° ")
     }
   }
+}
+
+test "a district that has supply enough is told to wait for the grid's speed" with scenarios {
+  expect_last_panel(
+    """
+      generator Þeistareykir 50W
+      generator Hekla 30W
+      district Hospital 32 houses priority 1
+      district Harbour 12 houses priority 2
+      district Farms 2 houses priority 3
+      at 0s lamps Hospital 100%
+      at 0s lamps Harbour 100%
+      at 0s lamps Farms 100%
+      at 0s valve Þeistareykir 100%
+      at 0s sync Þeistareykir
+      at 10s valve Þeistareykir 80%
+      at 10.6s valve Þeistareykir 100%
+      at 10.62s end
+      """,
+    """
+      tick 0      Hospital: 100% of houses want light
+      tick 0      Harbour: 100% of houses want light
+      tick 0      Farms: 100% of houses want light
+      tick 0      Þeistareykir: valve set to 100%
+      tick 0      Þeistareykir: waiting to match the grid
+      tick 4818   Þeistareykir: switch closed, and the grid is live
+      tick 6818   Hospital: connected
+      tick 9505   Harbour: connected
+      tick 10000  Þeistareykir: valve set to 80%
+      tick 10235  TRIP Harbour: supply short, 35 W for 44 W of lamps, at 48.49 Hz
+      tick 10600  Þeistareykir: valve set to 100%
+
+      ── 10.620 s ────────────────────────────────────────────────────────────────────
+                    48        50        52          behind   0    ahead       valve  gives
+      Grid          ├────●────┼─────────┤ 48.91 Hz  32 W of lamps on 45 W of supply
+      Þeistareykir  ├────●────┼─────────┤ 48.91 Hz  ├────────●────────┤    0°  100%   32 W
+      Hekla         ◀─────────┼─────────┤  0.00 Hz  ├────────●────────┤    1°    0%      -
+                    open: 48.91 Hz slow; try the valve at 100%
+
+      Hospital      █ ▓ ▒ ▓ █ ▓ ▒ ▓ █ █ ▓ ▒ ▓ █ ▓ ▒ ▓ █ ▓ ▒ ▓ █ ▓ ▒ ▓ █ █ ▒ ▒ █       32 W
+                    █ ▓
+      Harbour       _ _ _ _ _ _ _ _ _ _ _ _                                              -
+                    dark: the grid is at 48.91 Hz, and has to reach 49 Hz
+      Farms         _ _                                                                  -
+                    dark: Harbour comes first
+      """,
+  )
 }

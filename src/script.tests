@@ -230,6 +230,27 @@ test "a script needs a generator and an end" {
   }
 }
 
+// Returns which mistake is reported, in a script whose lines are separated by semicolons.
+fn first_mistake(lines: Str) -> Text {
+  _ = parse(lines.replace("; ", "\n")) catch mistake {
+    return mistake.line.map(line => "line {line}") else "{mistake.message.cut(',').0}"
+  }
+
+  "none"
+}
+
+test first_mistake {
+  "at 1s kick; at 9 end; turbine T; generator G 0W"     => "line 3"
+  "at 1s kick; at 9 end; generator G 0W; turbine T"     => "line 3"
+  "at 1s kick; at 9 end; district D"                    => "line 3"
+  "at 1s kick; at 9 end"                                => "there's no generator"
+  "at 1s kick; at 9 end; at 9s end; generator G 1W"     => "line 2"
+  "at 1s kick; at 9s end; at 9 end; generator G 1W"     => "line 3"
+  "at 1s kick; at 9s end now; generator G 1W"           => "there's no end"
+  "at 1s kick; when G kicks; at 9s end; generator G 1W" => "line 1"
+  "once G kicks; at 1s kick; at 9s end; generator G 1W" => "line 1"
+}
+
 test "one generator too many is refused" {
   lines = List.filled_by(max_generators + 1, n => "generator G{n} 1W")
   expect parse(lines.join("\n")) fails Mistake { line: some(10_001), .. }

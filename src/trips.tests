@@ -61,3 +61,78 @@ test "a very large machine with its valve nearly shut keeps the town dark until 
       """,
   )
 }
+
+test "a waiting generator takes over a grid that dies, and an overload trips at once"
+    with scenarios {
+  expect_log(
+    """
+      generator Geysir 60W
+      generator Hekla 20W
+      district Hospital 10 houses priority 1
+      district Harbour 25 houses priority 2
+      at 0s lamps Hospital 100%
+      at 0s lamps Harbour 100%
+      at 0s valve Geysir 100%
+      at 0s sync Geysir
+      at 0s valve Hekla 100%
+      at 12s close Geysir
+      at 12s close Hekla
+      at 12s sync Hekla
+      at 15s open Geysir
+      at 20s end
+      """,
+    """
+      tick 0      Hospital: 100% of houses want light
+      tick 0      Harbour: 100% of houses want light
+      tick 0      Geysir: valve set to 100%
+      tick 0      Geysir: waiting to match the grid
+      tick 0      Hekla: valve set to 100%
+      tick 4818   Geysir: switch closed, and the grid is live
+      tick 6818   Hospital: connected
+      tick 8818   Harbour: connected
+      tick 12000  Geysir: switch is already closed
+      tick 12000  REFUSED Hekla: 1.17 Hz fast (limit 0.2) and 168.3° ahead (limit 10)
+      tick 12000  Hekla: waiting to match the grid
+      tick 15000  Geysir: switch open
+      tick 15000  Hekla: switch closed, and the grid is live
+      tick 15000  TRIP Harbour: overload, 35 W of lamps on generators rated 20 W
+      """,
+  )
+}
+
+test "one generator is driven, the town goes dark, and then the other stalls" with scenarios {
+  expect_log(
+    """
+      generator Geysir 30W
+      generator Hekla 20W
+      district Hospital 10 houses priority 1
+      when Hekla trips then after 1s valve Geysir 0%
+      when Geysir trips then end
+      at 0s lamps Hospital 100%
+      at 0s valve Geysir 100%
+      at 0s valve Hekla 100%
+      at 0s sync Geysir
+      at 0s sync Hekla
+      at 10s valve Hekla 0%
+      at 60s end
+      """,
+    """
+      tick 0      Hospital: 100% of houses want light
+      tick 0      Geysir: valve set to 100%
+      tick 0      Hekla: valve set to 100%
+      tick 0      Geysir: waiting to match the grid
+      tick 0      Hekla: waiting to match the grid
+      tick 4818   Geysir: switch closed, and the grid is live
+      tick 4818   Hekla: switch closed, 0.00 Hz fast and 0.0° ahead
+      tick 6818   Hospital: connected
+      tick 10000  Hekla: valve set to 0%
+      tick 12584  TRIP Hekla: out of steam, and driven as a motor by the others
+      tick 13584  WHEN Hekla trips (line 4, tick 12584)
+      tick 13584  Geysir: valve set to 0%
+      tick 14128  TRIP Hospital: supply short, 0 W for 10 W of lamps, at 48.49 Hz
+      tick 22012  TRIP Geysir: stalled at 39.99 Hz
+      tick 22013  WHEN Geysir trips (line 5, tick 22012)
+      tick 22013  the run ends
+      """,
+  )
+}

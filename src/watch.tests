@@ -113,7 +113,8 @@ test "a small window gets the top of the panel, and no scraps of earlier ones" w
 
 test "--watch is refused without a terminal, or with --log-only" with scenarios {
   with_tool(() => {
-    expect run_command("short --watch") == CommandResult {
+    input = "generator Geysir 30W\nat 1s end\n"
+    expect run_command("{each("short", "-")} --watch", input: input) == CommandResult {
       exit_code: 2,
       stderr: "powerstation: --watch needs a terminal (see --help)\n",
     }
