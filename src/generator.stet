@@ -29,7 +29,7 @@ pub const governor_shut = centihertz(5100)
 // The steam takes about this long to follow the valve and the governor.
 const steam_lag_ticks = 256
 
-const stall_speed = at_least_centihertz(4000)
+pub const stall_speed = at_least_centihertz(4000)
 
 // How long the other machines may drive one that's starved of steam.
 pub const motoring_ticks = 2000

@@ -2,9 +2,10 @@
 import unicode
 import ./advice
 import ./district { District }
-import ./generator { Generator, Switch, full_steam, rated_speed }
+import ./figures { dial_angle_text, nearest, slip_text, speed_text }
+import ./generator { Generator, full_steam, rated_speed }
 import ./grid { Grid }
-import ./rotor { Speed, centihertz, turn }
+import ./rotor { Speed, centihertz }
 import ./station { Station }
 import ./sync { Difference }
 import ./wording
@@ -86,22 +87,11 @@ fn dial(value: Int, per_cell: Int, reach: Int) -> Text {
 }
 
 fn speed_dial(speed: Speed) -> Text {
-  "{dial(speed - rated_speed, centihertz(20), 10)} {wording.hertz(speed).pad_start(8)}"
+  "{dial(speed - rated_speed, centihertz(20), 10)} {speed_text(speed).pad_start(8)}"
 }
 
-// The middle cell is the 10° on either side within which a switch may close.
-fn phase_dial(angle: Int) -> Text { dial(angle, turn / 18, 9) }
-
-// A phase that keeps a switch from closing is never rounded back onto the limit.
-fn whole_degrees(gap: Difference, switch: Switch) -> Int {
-  rounded = nearest(gap.angle * 360, turn)
-  has_broken_limit = switch != :closed and not gap.is_phase_close()
-  if has_broken_limit and rounded.abs() == 10 { rounded + rounded.sign() } else { rounded }
-}
-
-fn nearest(numerator: Int, denominator: Int) -> Int {
-  (numerator + denominator / 2).floor_div(denominator)
-}
+// The middle cell spans the angles at which a switch may close.
+fn phase_dial(angle: Int) -> Text { dial(angle, 2 * sync.max_angle, 9) }
 
 fn Panel.grid_row(self, demand: Size) -> Text {
   live = @reading else return @row("Grid", "dead")
@@ -111,7 +101,7 @@ fn Panel.grid_row(self, demand: Size) -> Text {
 fn Panel.generator_row(self, machine: Generator, demand: Size) -> Text {
   difference = @reading.map(live => Difference.of(machine, live))
   phase = difference.map(gap => phase_dial(gap.angle)) else " ".repeat(19)
-  degrees = difference.map(gap => "{whole_degrees(gap, machine.switch)}°") else ""
+  degrees = difference.map(gap => dial_angle_text(gap, machine.switch)) else ""
   gives = if machine.switch == :closed and @reading is some(live) {
     "{nearest((live.lamp_torque(demand) + live.pull(machine)) * machine.rating, full_steam)} W"
   } else {
@@ -133,7 +123,7 @@ fn Panel.why_open(self, machine: Generator) -> Text {
 
   // There's only room for one reason beside the advice, and the speed has to match first.
   reason = match mismatch {
-    :out_of_step(gap) if not gap.is_speed_close() => wording.slip_text(gap)
+    :out_of_step(gap) if not gap.is_speed_close() => slip_text(gap)
     else => wording.mismatch_text(mismatch)
   }
 

@@ -1,6 +1,7 @@
 import server/scenarios
 import ./generator { Percent, Rating, Switch }
 import ./main { expect_last_panel }
+import ./rotor { turn }
 import ./rulebook { Rulebook }
 import ./script
 import ./show { Show }
@@ -248,8 +249,8 @@ test "machines that swing against each other strain a grid whose own speed is fi
   })
 
   live = grid.survey(swinging) else panic("the grid is dead")
-  expect wording.hertz(live.speed) == "50.00 Hz"
-  expect wording.hertz(strain(live, swinging)) == "1.00 Hz"
+  expect speed_text(live.speed) == "50.00 Hz"
+  expect speed_text(strain(live, swinging)) == "1.00 Hz"
 }
 
 // The rule for a speed's figure, in whole numbers.

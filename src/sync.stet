@@ -4,11 +4,11 @@ import ./grid { Grid }
 import ./rotor { Angle, Speed, angle_from, at_least_centihertz, centihertz, lead, turn }
 
 pub const max_slip = centihertz(20)
-const max_angle = turn * 10 / 360
+pub const max_angle = turn * 10 / 360
 
 // The speeds at which a generator may start a dead grid.
-const slowest_start = at_least_centihertz(4900)
-const fastest_start = centihertz(5100)
+pub const slowest_start = at_least_centihertz(4900)
+pub const fastest_start = centihertz(5100)
 
 // How much faster than the grid a machine is, and how far ahead of it.
 pub data Difference { slip: Int, angle: Angle }

@@ -5,8 +5,8 @@ import ./grid { Grid }
 import ./rotor { Speed, at_least_centihertz }
 
 const overload_percent = 150
-const trip_speed = at_least_centihertz(4850)
-const reconnect_speed = at_least_centihertz(4900)
+pub const trip_speed = at_least_centihertz(4850)
+pub const reconnect_speed = at_least_centihertz(4900)
 
 // How long the grid has to be able to carry a district before it's connected.
 const settle_ticks = 2000

@@ -1,62 +1,31 @@
-// Puts the station's events and figures into a visitor's words.
+// Puts the station's events into a visitor's words.
 import ./agenda { Answer }
 import ./district { District }
+import ./figures { angle_text, limit_in_degrees, limit_in_hertz, slip_text, speed_text }
 import ./generator { Fault }
-import ./rotor { Speed, ticks_per_second, turn }
+import ./rotor { ticks_per_second }
 import ./rulebook { Rule }
 import ./station { Entry, Station }
 import ./sync { Difference, Mismatch }
-import ./town { Hold, Shortage }
+import ./town { Hold, Shortage, reconnect_speed }
 
-// Rounds to the nearest, but a value that has broken a limit is never rounded back onto it.
-fn figure(value: F64, places: Int, broken_limit: F64?) -> Text {
-  nearest = value.to_fixed(places)
-  limit = broken_limit else return nearest
-  if nearest != limit.to_fixed(places) { return nearest }
-  step = 0.1.powi(places)
-  (if value < limit { limit - step } else { limit + step }).to_fixed(places)
-}
-
-fn in_hertz(counts: Int) -> F64 { F64(counts * ticks_per_second) / F64(turn) }
-
-// A generator's or the grid's speed. It heeds every limit, so that it reads the same everywhere.
-pub fn hertz(speed: Speed) -> Text {
-  value = in_hertz(speed)
-  broken_limit = if value > 51.0 {
-    51.0
-  } else {
-    [40.0, 48.5, 49.0].first_where(low => value < low)
-  }
-
-  "{figure(value, 2, broken_limit)} Hz"
-}
+const start_range = "{limit_in_hertz(sync.slowest_start)} to {limit_in_hertz(sync.fastest_start)}"
+const slip_limit = "(limit {limit_in_hertz(sync.max_slip)})"
+const angle_limit = "(limit {limit_in_degrees(sync.max_angle)})"
+const reconnect_limit = limit_in_hertz(reconnect_speed)
 
 pub fn seconds(ticks: Size) -> Text {
   "{ticks / ticks_per_second}.{(ticks % ticks_per_second).zero_pad(3)} s"
 }
 
-fn degrees(angle: Int, broken_limit: F64?) -> Text {
-  "{figure(F64(angle * 360) / F64(turn), 1, broken_limit)}°"
-}
-
-pub fn slip_text(gap: Difference) -> Text {
-  amount = figure(in_hertz(gap.slip.abs()), 2, if gap.is_speed_close() { none } else { 0.2 })
-  "{amount} Hz {if gap.slip < 0 { "slow" } else { "fast" }}"
-}
-
-fn angle_text(gap: Difference) -> Text {
-  amount = degrees(gap.angle.abs(), if gap.is_phase_close() { none } else { 10.0 })
-  "{amount} {if gap.angle < 0 { "behind" } else { "ahead" }}"
-}
-
 // Names only what's outside its limit, since that's what the visitor has to change.
 pub fn mismatch_text(mismatch: Mismatch) -> Text {
   match mismatch {
-    :cannot_start(speed) => "at {hertz(speed)}, and a dead grid needs 49 to 51 Hz"
+    :cannot_start(speed) => "at {speed_text(speed)}, and a dead grid needs {start_range} Hz"
     :out_of_step(difference) => {
       var faults = List<Text>()
-      if not difference.is_speed_close() { faults.push("{slip_text(difference)} (limit 0.2)") }
-      if not difference.is_phase_close() { faults.push("{angle_text(difference)} (limit 10)") }
+      if not difference.is_speed_close() { faults.push("{slip_text(difference)} {slip_limit}") }
+      if not difference.is_phase_close() { faults.push("{angle_text(difference)} {angle_limit}") }
       faults.join(" and ")
     }
   }
@@ -67,7 +36,7 @@ pub fn shortage_text(cause: Shortage) -> Text {
     :dead_grid => "no generator on the grid"
     :overload(demand, rating) => "overload, {demand} W of lamps on generators rated {rating} W"
     :slowed(demand, supply, speed) =>
-      "supply short, {supply} W for {demand} W of lamps, at {hertz(speed)}"
+      "supply short, {supply} W for {demand} W of lamps, at {speed_text(speed)}"
   }
 }
 
@@ -75,13 +44,13 @@ pub fn hold_text(hold: Hold) -> Text {
   match hold {
     :dead_grid => "no generator on the grid"
     :too_little(demand, supply) => "it would take {demand} W in all, and the supply is {supply} W"
-    :too_slow(speed) => "the grid is at {hertz(speed)}, and has to reach 49 Hz"
+    :too_slow(speed) => "the grid is at {speed_text(speed)}, and has to reach {reconnect_limit} Hz"
   }
 }
 
 fn fault_text(cause: Fault) -> Text {
   match cause {
-    :stalled(speed) => "stalled at {hertz(speed)}"
+    :stalled(speed) => "stalled at {speed_text(speed)}"
     :motored => "out of steam, and driven as a motor by the others"
   }
 }

@@ -1,4 +1,4 @@
-import ./rotor { at_least_centihertz, centihertz }
+import ./rotor { at_least_centihertz, centihertz, turn }
 import ./script
 import ./station { Event }
 
