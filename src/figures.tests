@@ -1,22 +1,153 @@
-// The rule that a figure is never rounded onto a limit that it has broken.
-import server/scenarios { run_command }
+// The rule that a figure is rounded to the nearest, but never onto a limit that it has broken. The
+// limits are written out here, and don't come from the code.
+import server/scenarios
 import ./advice { slow_grid }
-import ./main { expect_last_panel, expect_output, with_tool }
+import ./generator { Generator }
+import ./main { expect_last_panel, expect_output }
+import ./panel
+import ./rotor { centihertz }
+import ./script
+import ./show { Show }
+import ./station { Entry, Event, Station }
+import ./wording
 
-test "a speed that has just missed a limit isn't printed as the limit" with scenarios {
-  with_tool(() => {
-    input = """
-      generator Geysir 30W
-      at 0s valve Geysir 100%
-      at 4.817s close Geysir
-      at 5s close Geysir
-      at 6s valve Geysir 0%
-      at 30s end
-      """
-    log = run_command("- --log-only", input: input).stdout.lines()
-    expect log[1] == "tick 4817   REFUSED Geysir: at 48.99 Hz, and a dead grid needs 49 to 51 Hz"
-    expect log[4] == "tick 16562  TRIP Geysir: stalled at 39.99 Hz"
-  })
+// The rule for a speed's figure, in whole numbers.
+fn right_figure(speed: Speed) -> Text {
+  exact = speed * 100_000  // In hundredths of a hertz, times `turn`.
+  var hundredths = (exact + turn / 2) / turn
+  if hundredths is 4000 | 4850 | 4900 and exact < hundredths * turn { hundredths -= 1 }
+  if hundredths == 5100 and exact > hundredths * turn { hundredths += 1 }
+  "{hundredths / 100}.{(hundredths % 100).zero_pad(2)}"
+}
+
+// The figures in a text that are in hertz, apart from the limits that it names.
+fn speeds_in(text: Str) -> List<Text> {
+  words = text.words().list()
+  var figures = List<Text>()
+  for at in 1..words.size {
+    if words[at].starts_with("Hz") and words[at - 1].has('.') { figures.push(words[at - 1]) }
+  }
+
+  figures
+}
+
+// The panel's rows from the grid's on, for a station that has just these generators.
+fn rows_for(generators: List<Generator>) -> List<Text> {
+  copy panel.draw(Station.new(generators, []))[2..]
+}
+
+fn expect_one_reading(speed: Speed) {
+  machine = Generator { name: "G", rating: 50, speed }
+  live = rows_for([Generator { ..machine, switch: :closed }, machine])
+  dead = rows_for([machine])
+  station = script.parse("generator G 9W\ndistrict D 1 house priority 1\nat 0s end").station(1)
+  events: List<Event> = [
+    :refused(0, :cannot_start(speed)),
+    :generator_tripped(0, :stalled(speed)),
+    :district_tripped(0, :slowed(40, 32, speed)),
+  ]
+
+  texts = events.map(event => wording.log_line(Entry { tick: 0, event }, station))
+    + [live[0], live[1], live[2], dead[1], wording.hold_text(:too_slow(speed))]
+  for text in texts { expect speeds_in(text) == [right_figure(speed)] }
+}
+
+type Hundredths = Int where 0 <= it <= 6000
+type Counts = Int where -50_000 <= it <= 50_000  // A little over 0.01 Hz.
+
+test "a speed has the same figure everywhere, which is never a limit that it has broken" (
+  anywhere: Hundredths,
+  counts: Counts,
+) {
+  for hundredths in [4000, 4850, 4900, 5100, anywhere] {
+    for offset in [-1, 0, 1, counts] {
+      expect_one_reading(max(centihertz(u16(hundredths)) + offset, 0))
+    }
+  }
+}
+
+test "at each tick, all that's printed gives a lone generator and its grid the one right speed" {
+  set_time_limit(120s)
+
+  // It passes each limit off the grid. Then it joins, drops the town and stalls.
+  var played = Show.new(
+    script.parse("""
+      generator G 30W
+      district Town 5 houses priority 1
+      at 0s valve G 100%
+      at 7s valve G 0%
+      at 19s valve G 100%
+      at 19s sync G
+      at 24s valve G 0%
+      at 36s end
+      """),
+    1,
+    1,
+  )
+
+  var seen = Set<Text>()
+  while played.next() is some(beat) {
+    figure = right_figure(played.station.generators[0].speed)
+    text = match beat {
+      :entry(entry, _) => wording.log_line(entry, played.station)
+      :frame => panel.draw(played.station).join("\n")
+    }
+
+    for printed in speeds_in(text) {
+      expect printed == figure
+      seen.add(printed)
+    }
+  }
+
+  expect ["39.99", "48.49", "48.99", "51.01"].all(figure => seen.has(figure))
+}
+
+// It carries the grid alone, at 50 Hz and 0°.
+const running = Generator { name: "G", rating: 50, speed: centihertz(5000), switch: :closed }
+
+// Counts beyond a limit, which are tried at several scales.
+type Excess = Int where 1 <= it <= 1000
+
+test "a slip beyond its limit reads at least 0.21 Hz, in a refusal and beside the advice" (
+  excess: Excess,
+) {
+  counts = centihertz(20) + excess * each(1, 100, 10_000)
+  hundredths = max((counts * 100_000 + turn / 2) / turn, 21)
+  (slip, side) = each((counts, "fast"), (-counts, "slow"))
+  figure = "{hundredths / 100}.{(hundredths % 100).zero_pad(2)} Hz {side}"
+  expect wording.mismatch_text(:out_of_step(Difference { slip, angle: 0 }))
+    == "{figure} (limit 0.2)"
+
+  rows = rows_for([running, Generator { name: "G", rating: 50, speed: running.speed + slip }])
+  expect rows[3].contains("open: {figure}; try the valve")
+}
+
+test "an angle beyond its limit reads at least 10.1° in a refusal" (excess: Excess) {
+  counts = turn / 36 + excess * each(1, 1000, 1_000_000)
+  tenths = max((counts * 3600 + turn / 2) / turn, 101)
+  (angle, side) = each((counts, "ahead"), (-counts, "behind"))
+  expect wording.mismatch_text(:out_of_step(Difference { slip: 0, angle }))
+    == "{tenths / 10}.{tenths % 10}° {side} (limit 10)"
+}
+
+type Tenths = Int where -1799 <= it <= 1799
+
+test "a dial only shows a phase beyond 10° as 10° if its generator is on the grid" (
+  anywhere: Tenths,
+) {
+  switch = each(Switch.all)
+  for tenths in [-105, -103, -100, -95, 95, 100, 103, 105, anywhere] {
+    for angle in tenths * turn / 3600 - 1..=tenths * turn / 3600 + 1 {
+      var whole = (angle * 360 + turn / 2).floor_div(turn)
+      if switch != :closed and whole.abs() == 10 and angle.abs() * 360 > 10 * turn {
+        whole += whole.sign()
+      }
+
+      // The third machine is as far the other way, so that the grid stays at 0°.
+      pair = [angle, -angle].map(own => Generator { ..running, phase: u32.wrap(own), switch })
+      expect rows_for([running] + pair)[2].contains(" {whole}° ")
+    }
+  }
 }
 
 test "a dial reads 48.99 Hz until its generator may start the grid" with scenarios {

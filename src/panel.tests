@@ -1,11 +1,9 @@
 import server/scenarios
-import ./generator { Percent, Rating, Switch }
+import ./generator { Percent, Rating }
 import ./main { expect_last_panel }
-import ./rotor { turn }
 import ./rulebook { Rulebook }
 import ./script
 import ./show { Show }
-import ./station { Entry, Event }
 
 const cast = """
   generator Geysir 50W
@@ -152,14 +150,6 @@ test "the advice gets any generator onto any steady grid that carries its lamps"
   expect joins_as_advised(geysir, supply * load / 100, hekla, second)
 }
 
-test "a slip beside the advice is printed above its limit" (excess: wording.Excess) {
-  live = Grid { rating: 50, supply: 45, speed: rated_speed, phase: 0 }
-  speed = rated_speed + (centihertz(20) + excess * each(1, 100)) * each(-1, 1)
-  panel = Panel { name_width: 8, reading: live, strain: 0 }
-  line = panel.why_open(Generator { name: "G", rating: 50, speed })
-  expect line.contains("try the valve") and wording.figure_in(line, " Hz") > 0.2
-}
-
 test "lamps are steady on a strong grid, and flicker on a strained one" {
   expect not picture_at("8.5s").contains("▓")
 
@@ -251,120 +241,6 @@ test "machines that swing against each other strain a grid whose own speed is fi
   live = grid.survey(swinging) else panic("the grid is dead")
   expect speed_text(live.speed) == "50.00 Hz"
   expect speed_text(strain(live, swinging)) == "1.00 Hz"
-}
-
-// The rule for a speed's figure, in whole numbers.
-fn right_figure(speed: Speed) -> Text {
-  exact = speed * 100_000  // In hundredths of a hertz, times `turn`.
-  var hundredths = (exact + turn / 2) / turn
-  if hundredths is 4000 | 4850 | 4900 and exact < hundredths * turn { hundredths -= 1 }
-  if hundredths == 5100 and exact > hundredths * turn { hundredths += 1 }
-  "{hundredths / 100}.{(hundredths % 100).zero_pad(2)}"
-}
-
-// The figures in a text that are in hertz, apart from the limits that it names.
-fn speeds_in(text: Str) -> List<Text> {
-  words = text.words().list()
-  var figures = List<Text>()
-  for at in 1..words.size {
-    if words[at].starts_with("Hz") and words[at - 1].has('.') { figures.push(words[at - 1]) }
-  }
-
-  figures
-}
-
-fn expect_one_reading(speed: Speed) {
-  live = Grid { rating: 50, supply: 45, speed, phase: 0 }
-  lit = Panel { name_width: 8, reading: live, strain: 0 }
-  dead = Panel { ..lit, reading: none }
-  machine = Generator { name: "G", rating: 50, speed }
-  station = script.parse("generator G 9W\ndistrict D 1 house priority 1\nat 0s end").station(1)
-  events: List<Event> = [
-    :refused(0, :cannot_start(speed)),
-    :generator_tripped(0, :stalled(speed)),
-    :district_tripped(0, :slowed(40, 32, speed)),
-  ]
-
-  texts = events.map(event => wording.log_line(Entry { tick: 0, event }, station)) + [
-    lit.grid_row(0),
-    lit.generator_row(machine, 0),
-    lit.generator_row(Generator { ..machine, switch: :closed }, 0),
-    dead.generator_row(machine, 0),
-    wording.hold_text(:too_slow(speed)),
-  ]
-
-  for text in texts { expect speeds_in(text) == [right_figure(speed)] }
-}
-
-type Hundredths = Int where 0 <= it <= 6000
-type Counts = Int where -50_000 <= it <= 50_000  // A little over 0.01 Hz.
-
-test "a speed has the same figure everywhere, which is never a limit that it has broken" (
-  anywhere: Hundredths,
-  counts: Counts,
-) {
-  for hundredths in [4000, 4850, 4900, 5100, anywhere] {
-    for offset in [-1, 0, 1, counts] {
-      expect_one_reading(max(centihertz(u16(hundredths)) + offset, 0))
-    }
-  }
-}
-
-test "at each tick, all that's printed gives a lone generator and its grid the one right speed" {
-  set_time_limit(120s)
-
-  // It passes each limit off the grid. Then it joins, drops the town and stalls.
-  var played = Show.new(
-    script.parse("""
-      generator G 30W
-      district Town 5 houses priority 1
-      at 0s valve G 100%
-      at 7s valve G 0%
-      at 19s valve G 100%
-      at 19s sync G
-      at 24s valve G 0%
-      at 36s end
-      """),
-    1,
-    1,
-  )
-
-  var seen = Set<Text>()
-  while played.next() is some(beat) {
-    figure = right_figure(played.station.generators[0].speed)
-    text = match beat {
-      :entry(entry, _) => wording.log_line(entry, played.station)
-      :frame => draw(played.station).join("\n")
-    }
-
-    for printed in speeds_in(text) {
-      expect printed == figure
-      seen.add(printed)
-    }
-  }
-
-  expect ["39.99", "48.49", "48.99", "51.01"].all(figure => seen.has(figure))
-}
-
-type Tenths = Int where -1799 <= it <= 1799
-
-test "a dial only shows a phase beyond 10° as 10° if its generator is on the grid" (
-  anywhere: Tenths,
-) {
-  live = Grid { rating: 50, supply: 45, speed: rated_speed, phase: 0 }
-  panel = Panel { name_width: 8, reading: live, strain: 0 }
-  switch = each(Switch.all)
-  for tenths in [-105, -103, -100, -95, 95, 100, 103, 105, anywhere] {
-    for angle in tenths * turn / 3600 - 1..=tenths * turn / 3600 + 1 {
-      machine = Generator { name: "G", rating: 50, phase: u32.wrap(angle), switch }
-      var whole = (angle * 360 + turn / 2).floor_div(turn)
-      if switch != :closed and whole.abs() == 10 and angle.abs() * 360 > 10 * turn {
-        whole += whole.sign()
-      }
-
-      expect panel.generator_row(machine, 0).contains(" {whole}° ")
-    }
-  }
 }
 
 test "a district that has supply enough is told to wait for the grid's speed" with scenarios {

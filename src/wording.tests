@@ -1,4 +1,4 @@
-import ./rotor { at_least_centihertz, centihertz, turn }
+import ./rotor { centihertz, turn }
 import ./script
 import ./station { Event }
 
@@ -61,42 +61,4 @@ test "a trip names its cause" {
     == "TRIP Höfn: overload, 31 W of lamps on generators rated 20 W"
   expect line_for(:district_tripped(1, :slowed(40, 32, centihertz(4849))))
     == "TRIP Höfn: supply short, 32 W for 40 W of lamps, at 48.49 Hz"
-}
-
-// Reads the number that comes just before the unit.
-pub fn figure_in(text: Str, unit: Str) -> F64 {
-  word = text.cut_text(unit).0.words().last() else panic("there's no figure")
-  word.to_float() else panic("{word} isn't a number")
-}
-
-// Counts beyond a limit, which are tried at several scales.
-pub type Excess = Int where 1 <= it <= 1000
-
-test "a speed that breaks a limit is printed on the wrong side of it, and within 0.01 Hz" (
-  excess: Excess,
-) {
-  counts = excess * each(1, 100, 10_000)
-  below = [4900, 4850, 4000].map(limit => at_least_centihertz(u16(limit)) - counts)
-  too_fast = centihertz(5100) + counts
-  slip = (centihertz(20) + counts) * each(-1, 1)
-  for (text, speed, low, high) in [
-    (mismatch_text(:cannot_start(below[0])), below[0], 49.0, 51.0),
-    (mismatch_text(:cannot_start(too_fast)), too_fast, 49.0, 51.0),
-    (mismatch_text(:out_of_step(Difference { slip, angle: 0 })), slip.abs(), 0.0, 0.2),
-    (hold_text(:too_slow(below[0])), below[0], 49.0, 500.0),
-    (shortage_text(:slowed(40, 32, below[1])), below[1], 48.5, 500.0),
-    (fault_text(:stalled(below[2])), below[2], 40.0, 500.0),
-  ] {
-    figure = figure_in(text, " Hz")
-    expect not (low <= figure <= high)
-    expect (figure - generator.hertz(speed)).abs() <= 0.01
-  }
-}
-
-test "an angle that breaks the limit is printed above it, and within 0.1°" (excess: Excess) {
-  counts = turn / 36 + excess * each(1, 1000, 1_000_000)
-  difference = Difference { slip: 0, angle: counts * each(-1, 1) }
-  figure = figure_in(mismatch_text(:out_of_step(difference)), "°")
-  expect figure > 10.0
-  expect (figure - F64(counts) * 360.0 / F64(turn)).abs() <= 0.1
 }
