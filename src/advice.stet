@@ -1,16 +1,26 @@
 // Chooses the valve setting that the panel suggests for a generator that's off the grid.
+part proofs/advice
+
 import ./generator {
   Generator, Percent, friction_percent, governor_open, is_balanced, unloaded_speed,
 }
 import ./rotor { Speed, centihertz }
 import ./sync { max_slip }
 
-// A machine at the grid's very speed would never come round to its phase. This much takes 20 s.
+// A rotor at the grid's very speed would never come round to its phase, so there are least slips:
+// - 0.05 Hz brings it round in 20 s. A valve that gives this much is left alone.
+// - 0.02 Hz takes 50 s, and is all that `comes_round` promises. The advice may have to go below
+//   0.05 Hz, as it does just under 49 Hz, where only 10% is safe and it settles 0.023 Hz away.
+// - 0.021 Hz is the proof's `sure_slip`, which leaves that promise room for a rotor to stop high.
 const min_slip = centihertz(5)
 const best_slip = (min_slip + max_slip) / 2
 
-// A rotor may settle a little above its unloaded speed, so any more slip might break the limit.
+// A rotor may stop up to 0.0004 Hz above its unloaded speed, so this stays 0.0005 Hz inside the
+// limit. A much wider margin would rule out 11% at 49 Hz, where 10% has too little slip.
 const safe_slip = max_slip - centihertz(1) / 20
+
+// With any less steam than these give, a rotor slows to a stop, or far below the grid.
+const trim_valves = List.filled_by(101 - friction_percent, step => Percent(friction_percent + step))
 
 // Returns none if the valve is best left alone, or if no setting could match the grid's speed.
 pub fn valve_to_try(machine: Generator, grid_speed: Speed) -> Percent? {
@@ -31,44 +41,21 @@ pub fn valve_to_try(machine: Generator, grid_speed: Speed) -> Percent? {
   if will_do { none } else { trimmed }
 }
 
-// Of the settings that the governor holds close to the grid's speed, the one with the best slip.
+// Returns the valve with the best slip, or none if even that one is too far from the grid to join.
 fn trimmed_valve(grid_speed: Speed) -> Percent? {
-  claim if is_within_reach(grid_speed) { result is some(valve) and is_sure(valve, grid_speed) }
-
-  // Between them, these few settings serve every such grid.
-  prove if is_within_reach(grid_speed) {
-    any valve in [10, 11, 12, 13, 14, 15, 16, 20, 21, 33, 46, 66, 77] { is_sure(valve, grid_speed) }
+  claim if is_within_reach(grid_speed) { result is some(valve) and is_sure(valve, grid_speed) } by {
+    some_valve_is_sure(grid_speed)
   }
 
-  var best: Percent? = none, least_miss = Int.max_value()
-  for valve in friction_percent..=100 {
-    // Any sure setting has a smaller miss than all those that aren't.
-    invariant if least_miss <= best_slip - centihertz(21) / 10 {
-      best is some(chosen) and is_sure(chosen, grid_speed)
-    } else {
-      every earlier in friction_percent..valve { not is_sure(earlier, grid_speed) }
-    }
-
-    apart = slip(valve, grid_speed)
-
-    // One that might break the limit is a last resort.
-    miss = if apart <= safe_slip { (apart - best_slip).abs() } else { max_slip }
-    if apart <= max_slip and miss < least_miss {
-      best = valve
-      least_miss = miss
-    }
-  }
-
-  best
+  best = try trim_valves.min_by(valve => rank(slip(valve, grid_speed)))
+  if slip(best, grid_speed) <= max_slip { best } else { none }
 }
+
+// The lowest rank wins. Any safe slip comes first, and then the one that's nearest to the best.
+fn rank(apart: Int) -> (Bool, Int) { (apart > safe_slip, (apart - best_slip).abs()) }
 
 // How far from the grid's speed a rotor would settle, on either side.
 fn slip(valve: Percent, grid_speed: Speed) -> Int { (unloaded_speed(valve) - grid_speed).abs() }
-
-// Whether a valve's slip has room for the rotor to stop high, and still satisfy `comes_round`.
-spec fn is_sure(valve: Percent, grid_speed: Speed) -> Bool {
-  valve >= 10 and centihertz(21) / 10 <= slip(valve, grid_speed) <= safe_slip
-}
 
 // The rules below are in hertz, without the code's constants.
 
