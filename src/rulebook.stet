@@ -5,7 +5,7 @@ import ./generator { Generator }
 import ./grid { Grid }
 import ./station { Entry, Event, Order }
 
-pub type Subject = generator(Size) | district(Size)
+pub type Subject = generator(index: Size) | district(id: Size)
 
 // The event that a rule listens for.
 pub type Trigger = joins(Subject) | trips(Subject) | crosses(Crossing)
@@ -108,9 +108,9 @@ pub fn Rulebook.hear(edit self, entry: Entry) {
 fn trigger_of(event: Event) -> Trigger? {
   match event {
     :closed(index, _) => :joins(:generator(index))
-    :district_connected(index) => :joins(:district(index))
+    :district_connected(id) => :joins(:district(id))
     :generator_tripped(index, _) => :trips(:generator(index))
-    :district_tripped(index, _) => :trips(:district(index))
+    :district_tripped(id, _) => :trips(:district(id))
     else => none
   }
 }
@@ -160,10 +160,10 @@ pub spec fn Rulebook.owes_none_before(self, tick: Int) -> Bool {
   }
 }
 
-// Whether no earlier line owes an answer at this tick.
-pub spec fn Rulebook.is_first(self, line: Int, tick: Int) -> Bool {
+// Whether no rule before the one at this position owes an answer at this tick.
+pub spec fn Rulebook.is_first(self, position: Int, tick: Int) -> Bool {
   every i, rule in @rules {
-    if i < line and @stages[i] is :heard(event_tick) { event_tick + rule.delay != tick }
+    if i < position and @stages[i] is :heard(event_tick) { event_tick + rule.delay != tick }
   }
 }
 
@@ -180,7 +180,7 @@ pub spec fn after_entry(stage: Stage, rule: Rule, entry: Entry) -> Stage {
     :joins(:generator(named)) => entry.event is :closed(index, _) and index == named
     :joins(:district(named)) => entry.event == :district_connected(named)
     :trips(:generator(named)) => entry.event is :generator_tripped(index, _) and index == named
-    :trips(:district(named)) => entry.event is :district_tripped(index, _) and index == named
+    :trips(:district(named)) => entry.event is :district_tripped(id, _) and id == named
     :crosses(_) => false
   }
 

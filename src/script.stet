@@ -13,9 +13,9 @@ pub data Cue { tick: Size, order: Order }
 
 pub type Script {
   pub readonly generators: List<Generator>,
-  pub readonly districts: List<DistrictPlan>,
-  pub readonly cues: List<Cue>,    // In order of time, and then as they were written.
-  pub readonly rules: List<Rule>,  // As they were written.
+  pub readonly districts: List<DistrictPlan>,  // By id.
+  pub readonly cues: List<Cue>,                // In order of time, and then as they were written.
+  pub readonly rules: List<Rule>,              // As they were written.
   pub readonly end: Size,
 }
   claim is_ranked(@districts)
@@ -109,12 +109,12 @@ fn find_end(text: Str) -> Size {
 type Cast {
   generators: List<Generator> = [],
   districts: List<DistrictPlan> = [],
-  generator_places: Map<Text, Size> = Map(),
-  district_places: Map<Text, Size> = Map(),
+  generator_indexes: Map<Text, Size> = Map(),
+  district_ids: Map<Text, Size> = Map(),  // They're only final after `rank_districts`.
   priorities: Set<Int> = Set(),
 }
   claim every machine in @generators { machine.switch == :open and machine.motored_for == 0 }
-  claim every name, place in @district_places { is_named(@districts, place, name) }
+  claim every name, id in @district_ids { is_named(@districts, id, name) }
   claim every plan in @districts { @priorities.has(plan.priority) }
   claim every j in 0..@districts.size {
     every i in 0..j { @districts[i].priority != @districts[j].priority }
@@ -143,7 +143,7 @@ fn Cast.add_generator(edit self, name: Str, watts: Str) {
     fail Invalid { message: "there can't be more than {max_generators} generators" }
   }
 
-  @generator_places[name] = @generators.size
+  @generator_indexes[name] = @generators.size
   @generators.push(Generator { name, rating })
 }
 
@@ -165,7 +165,7 @@ fn Cast.add_district(edit self, name: Str, count: Str, rank: Str) {
   }
 
   @priorities.add(priority)
-  @district_places[name] = @districts.size
+  @district_ids[name] = @districts.size
   @districts.push(DistrictPlan { name, houses, priority })
 }
 
@@ -174,17 +174,18 @@ fn Cast.check_new_name(self, name: Str) {
     fail Invalid { message: "a name can't have a control character in it" }
   }
 
-  if @generator_places.has(name) or @district_places.has(name) {
+  if @generator_indexes.has(name) or @district_ids.has(name) {
     fail Invalid { message: "the name {name} is already taken" }
   }
 }
 
+// Gives each district its id, which is its position in the priority order before any swap.
 fn Cast.rank_districts(edit self) {
   claim is_permutation(@districts, old @districts), is_ranked(@districts)
 
   @districts.sort_by(plan => plan.priority)
-  @district_places.clear()
-  for place, plan in @districts { @district_places[plan.name] = place }
+  @district_ids.clear()
+  for id, plan in @districts { @district_ids[plan.name] = id }
 }
 
 fn Cast.rule(self, line: Size, words: [Str]) -> Rule {
@@ -224,7 +225,7 @@ fn Cast.trigger(self, words: [Str]) -> Trigger {
 fn Cast.crossing(self, subject: [Str], side: Side, figure: Str) -> Trigger {
   gauge: Gauge = match subject {
     ["the", "grid"] => :grid
-    [name] if @district_places.has(name) => fail Invalid {
+    [name] if @district_ids.has(name) => fail Invalid {
       message: "{name} is a district, and has no speed",
     }
     [name] => :generator(@generator(name))
@@ -241,8 +242,8 @@ fn unknown_event() -> Invalid {
 }
 
 fn Cast.subject(self, name: Str) -> Subject {
-  if @generator_places.get(name) is some(place) { return :generator(place) }
-  if @district_places.get(name) is some(place) { return :district(place) }
+  if @generator_indexes.get(name) is some(index) { return :generator(index) }
+  if @district_ids.get(name) is some(id) { return :district(id) }
   fail Invalid { message: "no generator or district is named {name}" }
 }
 
@@ -279,11 +280,11 @@ fn Cast.swap(self, first: Str, second: Str) -> Order {
 }
 
 fn Cast.generator(self, name: Str) -> Size {
-  @generator_places.get(name) else fail Invalid { message: "no generator is named {name}" }
+  @generator_indexes.get(name) else fail Invalid { message: "no generator is named {name}" }
 }
 
 fn Cast.district(self, name: Str) -> Size {
-  @district_places.get(name) else fail Invalid { message: "no district is named {name}" }
+  @district_ids.get(name) else fail Invalid { message: "no district is named {name}" }
 }
 
 // Reads seconds with up to three decimal places, as in 1.25s, and returns them in ticks.

@@ -43,12 +43,12 @@ test "priorities are compared as numbers, and orders still reach the district th
   }
 
   plan = parse(text)
-  districts = plan.station(1).town.districts
-  expect districts.map(district => (district.priority, copy district.name))
+  town = plan.station(1).town
+  expect town.districts.map(district => (district.priority, copy district.name))
     == priorities.keys().sorted().map(priority => (Int(priority), "D{priority}"))
   expect plan.cues.size == priorities.size
   for i, priority in priorities.keys() {
-    expect plan.cues[i].order is :lamps(place, 5) and districts[place].name == "D{priority}"
+    expect plan.cues[i].order is :lamps(id, 5) and town.district(id).name == "D{priority}"
   }
 }
 

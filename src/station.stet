@@ -9,7 +9,7 @@ import ./rulebook { Rulebook, has_only_heard_speeds }
 import ./sync { Difference, Mismatch, is_true_mismatch, may_close }
 import ./town { Shortage, Town, has_swapped, is_due, is_same_order, is_short, is_true }
 
-// Generators are named by their positions in the station, and districts by their ids in the town.
+// Generators are named by their indexes in the station, and districts by their ids in the town.
 pub type Order =
   | valve(generator: Size, opening: Percent)
   | close(generator: Size)  // Close the switch now, or not at all.

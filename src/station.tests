@@ -77,7 +77,7 @@ test "opening the last switch blacks out the town on that very tick" {
   var station = lit_station()
   expect station.obey(:open(0)) == Entry { tick: 20_000, event: :opened(0) }
   expect station.entries_until(30_000)
-    == [2, 1, 0].map(index => Entry { tick: 20_000, event: :district_tripped(index, :dead_grid) })
+    == [2, 1, 0].map(id => Entry { tick: 20_000, event: :district_tripped(id, :dead_grid) })
 }
 
 test "opening a waiting switch calls off the wait" {
@@ -179,7 +179,7 @@ fn Move.order(self) -> Order {
     :close(index) => :close(index)
     :sync(index) => :sync(index)
     :open(index) => :open(index)
-    :lamps(index, chance) => :lamps(index, chance)
+    :lamps(id, chance) => :lamps(id, chance)
   }
 }
 
@@ -187,7 +187,7 @@ test "whatever a visitor does, machines stay in step and lit lamps get at least 
   moves: Moves,
 ) {
   var station = idling_pair()
-  for index in 0..3 { _ = station.obey(:lamps(index, 100)) }
+  for id in 0..3 { _ = station.obey(:lamps(id, 100)) }
   for (move, pause) in moves {
     _ = station.obey(move.order())
     for _ in 0..=Int(pause) {
