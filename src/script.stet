@@ -56,53 +56,74 @@ pub fn Script.station(self, seed: Int) -> Station {
   Station.new(@generators, districts)
 }
 
+// Only one mistake is reported, and the order of these stages decides which, so keep it. First come
+// the declarations and unknown words, then the lack of a generator, then the end, and then the
+// orders and rules together. Within a stage, the earliest line goes first.
 pub fn parse(text: Str) -> Script {
-  // Orders are read last, since a district's id is its first place in the priority order.
-  var cast = Cast {}
-  each_statement(text, (_, words) => if words[0] != "at" and not is_rule(words) {
-    cast.declare(words)
-  })
-
+  var outline = read_outline(text)
+  var cast = take outline.cast
   if cast.generators.is_empty() { fail Mistake { line: none, message: "there's no generator" } }
   cast.rank_districts()
+  end = read_end(outline.ends)
 
-  end = find_end(text)
   var cues = List<Cue>(), rules = List<Rule>()
-  each_statement(text, (line, words) => {
-    invariant every cue in cues { cue.tick <= end }
-
-    if is_rule(words) { rules.push(cast.rule(line, words)) }
-    if words[0] != "at" or words is [_, _, "end"] { return }
-    ["at", time, _, ..] = words else fail expected("at TIME ORDER")
-    tick = parse_time(time)
-    if tick > end { fail Invalid { message: "{time} is after the end" } }
-    cues.push(Cue { tick, order: cast.order(words[2..]) })
-  })
+  for (line, statement) in outline.statements {
+    on_line(line, () => match statement {
+      :cue(source) => cues.push(cast.cue(words_of(source), end))
+      :rule(source) => rules.push(cast.rule(line, words_of(source)))
+    })
+  }
 
   cues.sort_by(cue => cue.tick)
   Script { generators: cast.generators, districts: cast.districts, cues, rules, end }
 }
 
-fn is_rule(words: [Str]) -> Bool { words is ["when" | "once", ..] }
+// A script's declarations, and what's left for later: each end's time and each other line, by
+// number.
+data Outline { cast: Cast, ends: List<(Size, Str)>, statements: List<(Size, Statement)> }
 
-// Passes on the number and words of each line that has any, and adds that number to a failure.
-fn each_statement(text: Str, handle: fn(Size, [Str]) fails Invalid) {
-  for index, line in text.trim_prefix("\u{feff}").lines() {
-    words = line.cut('#').0.words().list()
-    if words.is_empty() { continue }
-    handle(index + 1, words) catch e { fail Mistake { line: index + 1, message: e.message } }
+// A line that can't be read until the names and the end are known. It's kept as text, since lists
+// of words would double the memory that a long script takes.
+type Statement = cue(Str) | rule(Str)
+
+// This is the only walk over the text, and it alone decides what kind of line each one is.
+fn read_outline(text: Str) -> Outline {
+  var cast = Cast {}, ends = List<(Size, Str)>(), statements = List<(Size, Statement)>()
+  for index, source in text.trim_prefix("\u{feff}").lines() {
+    line = index + 1
+    on_line(line, () => match words_of(source) {
+      [] => {}
+      ["generator", name, watts] => cast.add_generator(name, watts)
+      ["generator", ..] => fail expected("generator NAME 60W")
+      ["district", name, houses, "houses" | "house", "priority", priority] =>
+        cast.add_district(name, houses, priority)
+      ["district", ..] => fail expected("district NAME 12 houses priority 1")
+      ["at", time, "end"] => ends.push((line, time))
+      ["at", ..] => statements.push((line, :cue(source)))
+      ["when" | "once", ..] => statements.push((line, :rule(source)))
+      else => fail Invalid { message: "a line begins with generator, district, at, when or once" }
+    })
   }
+
+  Outline { cast, ends, statements }
 }
 
-fn find_end(text: Str) -> Size {
-  var end: Size? = none
-  each_statement(text, (_, words) => {
-    ["at", time, "end"] = words else return
-    if end is not none { fail Invalid { message: "there's already an end" } }
-    end = parse_time(time)
-  })
+fn words_of(source: Str) -> List<Str> { source.cut('#').0.words().list() }
 
-  end else fail Mistake { line: none, message: "there's no end, such as `at 60s end`" }
+// Adds the line's number to a failure.
+fn on_line<T>(line: Size, attempt: fn() -> T fails Invalid) -> T {
+  attempt() catch e { fail Mistake { line, message: e.message } }
+}
+
+fn read_end(ends: [(Size, Str)]) -> Size {
+  (line, time) = ends.first()
+    else fail Mistake { line: none, message: "there's no end, such as `at 60s end`" }
+  end = on_line(line, () => parse_time(time))
+  if ends.get(1) is some((again, _)) {
+    fail Mistake { line: again, message: "there's already an end" }
+  }
+
+  end
 }
 
 // The generators and districts that have been declared.
@@ -122,17 +143,6 @@ type Cast {
 
 spec fn is_named(plans: [DistrictPlan], id: Int, name: Str) -> Bool {
   plans.get(id) is some(plan) and plan.name == name
-}
-
-fn Cast.declare(edit self, words: [Str]) {
-  match words {
-    ["generator", name, watts] => @add_generator(name, watts)
-    ["generator", ..] => fail expected("generator NAME 60W")
-    ["district", name, houses, "houses" | "house", "priority", priority] =>
-      @add_district(name, houses, priority)
-    ["district", ..] => fail expected("district NAME 12 houses priority 1")
-    else => fail Invalid { message: "a line begins with generator, district, at, when or once" }
-  }
 }
 
 fn Cast.add_generator(edit self, name: Str, watts: Str) {
@@ -186,6 +196,13 @@ fn Cast.rank_districts(edit self) {
   @districts.sort_by(plan => plan.priority)
   @district_ids.clear()
   for id, plan in @districts { @district_ids[plan.name] = id }
+}
+
+fn Cast.cue(self, words: [Str], end: Size) -> Cue {
+  [_, time, _, ..] = words else fail expected("at TIME ORDER")
+  tick = parse_time(time)
+  if tick > end { fail Invalid { message: "{time} is after the end" } }
+  Cue { tick, order: @order(words[2..]) }
 }
 
 fn Cast.rule(self, line: Size, words: [Str]) -> Rule {
