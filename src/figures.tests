@@ -7,7 +7,7 @@ import ./main { expect_last_panel, expect_output }
 import ./panel
 import ./rotor { centihertz }
 import ./script
-import ./show { Show }
+import ./show { each_beat }
 import ./station { Entry, Event, Station }
 import ./wording
 
@@ -70,23 +70,19 @@ test "at each tick, all that's printed gives a lone generator and its grid the o
   set_time_limit(120s)
 
   // It passes each limit off the grid. Then it joins, drops the town and stalls.
-  var played = Show.new(
-    script.parse("""
-      generator G 30W
-      district Town 5 houses priority 1
-      at 0s valve G 100%
-      at 7s valve G 0%
-      at 19s valve G 100%
-      at 19s sync G
-      at 24s valve G 0%
-      at 36s end
-      """),
-    1,
-    1,
-  )
+  orders = """
+    generator G 30W
+    district Town 5 houses priority 1
+    at 0s valve G 100%
+    at 7s valve G 0%
+    at 19s valve G 100%
+    at 19s sync G
+    at 24s valve G 0%
+    at 36s end
+    """
 
   var seen = Set<Text>()
-  while played.next() is some(beat) {
+  each_beat(orders, 1, 1, (beat, played) => {
     figure = right_figure(played.station.generators[0].speed)
     text = match beat {
       :entry(entry, _) => wording.log_line(entry, played.station)
@@ -97,7 +93,7 @@ test "at each tick, all that's printed gives a lone generator and its grid the o
       expect printed == figure
       seen.add(printed)
     }
-  }
+  })
 
   expect ["39.99", "48.49", "48.99", "51.01"].all(figure => seen.has(figure))
 }

@@ -1,9 +1,9 @@
 import server/scenarios
 import ./generator { Percent, Rating }
 import ./main { expect_last_panel }
-import ./rulebook { Rulebook }
 import ./script
 import ./show { Show }
+import ./station { entries_until }
 
 const cast = """
   generator Geysir 50W
@@ -90,16 +90,13 @@ fn joins_as_advised(geysir: Percent, lamps: Size, hekla: Percent, second: Size) 
 
   expect station.town.demand() == lamps
   _ = station.obey(:sync(1))
-  var no_rules = Rulebook.new([])
   for _ in 0..18 {
     if draw(station).join("\n").cut_text("try the valve at ").1 is some(rest) {
       opening = rest.cut('%').0.to_int() else panic("the advice has no number")
       _ = station.obey(:valve(1, opening))
     }
 
-    next_look = station.tick + 5000
-    while station.run_until(next_look, edit no_rules) is not none {}
-    while station.settle() is not none {}
+    _ = entries_until(edit station, station.tick + 5000)
     if station.generators[1].switch == :closed { return true }
   }
 

@@ -5,7 +5,8 @@ import ./model { Command, Line, Model, Pick, plain_log }
 import ./script
 import ./wording
 
-const evening = """
+// Both generators leave the grid, the second on the last tick.
+const shutdown = """
   generator Geysir 30W
   generator Hekla 20W
   district Hospital 10 houses priority 1
@@ -20,28 +21,43 @@ const evening = """
   at 18s end
   """
 
-fn play(text: Str, seed: Int, frame_ticks: Interval) -> (List<Entry>, List<Int>) {
+// Plays a script to its end, and passes on each beat with the show as that beat left it.
+pub fn each_beat(text: Str, seed: Int, frame_ticks: Interval, visit: fn(Beat, Show)) {
   var show = Show.new(script.parse(text), seed, frame_ticks)
-  var entries = List<Entry>(), frames = List<Int>()
-  while show.next() is some(beat) {
-    match beat {
-      :entry(entry, _) => entries.push(entry)
-      :frame => frames.push(show.station.tick)
-    }
-  }
+  while show.next() is some(beat) { visit(beat, show) }
+}
 
-  (entries, frames)
+// A whole run. Each answer is its tick, its event's tick and its line.
+pub data Run {
+  entries: List<Entry> = [],
+  frames: List<Int> = [],
+  answers: List<(Int, Int, Int)> = [],
+}
+
+pub fn play(text: Str, seed: Int, frame_ticks: Interval) -> Run {
+  var run = Run {}
+  each_beat(text, seed, frame_ticks, (beat, show) => match beat {
+    :entry(entry, why) => {
+      run.entries.push(entry)
+      if why is some(answer) {
+        run.answers.push((entry.tick, answer.event_tick, show.rulebook.rules[answer.rule].line))
+      }
+    }
+    :frame => run.frames.push(show.station.tick)
+  })
+
+  run
 }
 
 test "frames come at each interval, and at the end" {
-  expect play(evening, 1, 5000).1 == [5000, 10_000, 15_000, 18_000]
-  expect play(evening, 1, 9000).1 == [9000, 18_000]
-  expect play(evening, 1, 99_000).1 == [18_000]
-  expect play("generator G 1W\nat 0s end", 1, 5000).1 == [0]
+  expect play(shutdown, 1, 5000).frames == [5000, 10_000, 15_000, 18_000]
+  expect play(shutdown, 1, 9000).frames == [9000, 18_000]
+  expect play(shutdown, 1, 99_000).frames == [18_000]
+  expect play("generator G 1W\nat 0s end", 1, 5000).frames == [0]
 }
 
 test "each order is obeyed at its tick, and the last tick's trips are logged" {
-  entries = play(evening, 1, 5000).0
+  entries = play(shutdown, 1, 5000).entries
   expect entries.has(Entry { tick: 14_000, event: :valve_set(0, 50) })
   expect entries.last_items(2) == [
     Entry { tick: 18_000, event: :opened(0) },
@@ -50,17 +66,18 @@ test "each order is obeyed at its tick, and the last tick's trips are logged" {
 }
 
 test "all of a tick's orders go before its relays" {
-  entries = play(evening + "\nat 12s open Geysir\nat 12s open Hekla\nat 12s close Geysir", 1, 1).0
+  entries =
+    play(shutdown + "\nat 12s open Geysir\nat 12s open Hekla\nat 12s close Geysir", 1, 1).entries
   expect entries.filter(entry => entry.tick == 12_000).map(entry => entry.event)
     == [:opened(0), :opened(1), :closed(0, none)]
 }
 
 test "the log doesn't depend on how often the dials are drawn" (seed: u8, frame_ticks: Interval) {
-  expect play(evening, seed, frame_ticks).0 == play(evening, seed, 1).0
+  expect play(shutdown, seed, frame_ticks).entries == play(shutdown, seed, 1).entries
 }
 
-test "another seed gives another evening" {
-  expect play(evening, 1, 5000).0 != play(evening, 2, 5000).0
+test "another seed gives another run" {
+  expect play(shutdown, 1, 5000).entries != play(shutdown, 2, 5000).entries
 }
 
 // Hekla is driven as a motor, the town runs short, and in the end Geysir stalls.
@@ -78,7 +95,7 @@ const failing = """
   """
 
 test "no entry is lost or repeated when a frame falls on its tick, or beside it" {
-  entries = play(failing, 1, 99_000).0
+  entries = play(failing, 1, 99_000).entries
   expect entries.map(entry => entry.event) is [
     _,
     _,
@@ -95,7 +112,7 @@ test "no entry is lost or repeated when a frame falls on its tick, or beside it"
   ]
 
   tick = entries[each(4..12)].tick + each(-1..=1)
-  expect play(failing, 1, tick).0 == entries
+  expect play(failing, 1, tick).entries == entries
 }
 
 type HalfSeconds = Int where 0 <= it <= 30
@@ -206,16 +223,15 @@ fn checked_log(moves: Moves, seed: Int, frame_ticks: Interval, lines: [Line] = [
   }
 
   commands = timed_commands(moves)
-  var show = Show.new(script.parse(script_text(lines, commands, 30_000)), seed, frame_ticks)
   var log = List<Text>()
-  while show.next() is some(beat) {
-    :entry(entry, why) = beat else continue
+  each_beat(script_text(lines, commands, 30_000), seed, frame_ticks, (beat, show) => {
+    :entry(entry, why) = beat else return
     if why is some(answer) {
       log.push(wording.why_line(answer, show.rulebook.rules).words().list()[1..].join(" "))
     }
 
     log.push(summary(entry, show.station))
-  }
+  })
 
   expect log == plain_log(model, commands, 30_000)
   log
@@ -247,16 +263,9 @@ test trips {
   [(0, :valve(0, 0)), (0, :valve(1, 0)), (0, :valve(2, 0))] => "D0 slowed, D2 slowed, D1 slowed, G0 stalled, G1 stalled, G2 stalled"
 }
 
-// Returns the tick, the event's tick and the line of each answer. The rules start at line 1.
+// The rules start at line 1.
 fn answers_to(rules: Str, rest: Str) -> List<(Int, Int, Int)> {
-  var show = Show.new(script.parse("{rules}\n{rest}"), 1, each(1, 1000, 99_000))
-  var answers = List<(Int, Int, Int)>()
-  while show.next() is some(beat) {
-    :entry(entry, some(answer)) = beat else continue
-    answers.push((entry.tick, answer.event_tick, show.rulebook.rules[answer.rule].line))
-  }
-
-  answers
+  play("{rules}\n{rest}", 1, each(1, 1000, 99_000)).answers
 }
 
 const lone = "generator A 30W\nat 0s valve A 100%\nat 5s close A\nat 5.003s end"
@@ -278,10 +287,10 @@ test "the longest delay is never due" {
 }
 
 test "an answered end is the last frame, and no tick is drawn twice" {
-  script = evening + "\nwhen Geysir joins then after 1.182s end"
-  expect play(script, 1, 3000).1 == [3000, 6000]
-  expect play(script, 1, 4000).1 == [4000, 6000]
-  expect play(script, 1, 99_000).1 == [6000]
+  script = shutdown + "\nwhen Geysir joins then after 1.182s end"
+  expect play(script, 1, 3000).frames == [3000, 6000]
+  expect play(script, 1, 4000).frames == [4000, 6000]
+  expect play(script, 1, 99_000).frames == [6000]
 }
 
 test "every end that's due on the last tick is given, and a later one doesn't prolong the run" {
@@ -375,22 +384,22 @@ test "any script with rules gives the plain station's log, however often the dia
 // Expects the same entries when a run's answers are written as `at` lines, and counts them.
 fn replayed_answers(moves: Moves, seed: Int, lines: [Line]) -> Int {
   var commands = timed_commands(moves), end = 30_000, answers = 0, entries = List<Entry>()
-  var show = Show.new(script.parse(script_text(lines, commands, end)), seed, 7000)
-  while show.next() is some(beat) {
-    :entry(entry, why) = beat else continue
+  text = script_text(lines, commands, end)
+  each_beat(text, seed, 7000, (beat, _) => {
+    :entry(entry, why) = beat else return
     if entry.event == :ended {
       end = entry.tick
-      continue
+      return
     }
 
     entries.push(entry)
-    answer = why else continue
+    answer = why else return
     commands.push((entry.tick, lines[answer.rule].command))
     answers += 1
-  }
+  })
 
   commands.retain(((tick, _)) => tick <= end)
-  expect play(script_text([], commands, end), seed, 7000).0 == entries
+  expect play(script_text([], commands, end), seed, 7000).entries == entries
   answers
 }
 
@@ -439,13 +448,12 @@ test "swaps in and after a shortage give the plain station's log" (swaps: Swaps,
 
 // Every district's lamps, by name, once a second.
 fn lamps_by_name(moves: Moves, seed: Int) -> List<List<(Text, List<Bool>)>> {
-  var show = Show.new(script.parse(script_text([], timed_commands(moves), 30_000)), seed, 1000)
   var pictures = List<List<(Text, List<Bool>)>>()
-  while show.next() is some(beat) {
-    if beat is not :frame { continue }
+  each_beat(script_text([], timed_commands(moves), 30_000), seed, 1000, (beat, show) => {
+    if beat is not :frame { return }
     districts = show.station.town.districts
     pictures.push(districts.map(district => (copy district.name, copy district.lamps)).sorted())
-  }
+  })
 
   pictures
 }

@@ -7,10 +7,10 @@ fn Station.run_without_rules(edit self, stop: Size) -> Entry? {
 }
 
 // Runs to the tick, lets its relays act, and returns what they did on the way.
-fn Station.entries_until(edit self, stop: Size) -> List<Entry> {
+pub fn entries_until(edit station: Station, stop: Size) -> List<Entry> {
   var entries = List<Entry>()
-  while @run_without_rules(stop) is some(entry) { entries.push(entry) }
-  while @settle() is some(entry) { entries.push(entry) }
+  while station.run_without_rules(stop) is some(entry) { entries.push(entry) }
+  while station.settle() is some(entry) { entries.push(entry) }
   entries
 }
 
@@ -26,7 +26,7 @@ fn lit_station() -> Station {
   var station = cold_station()
   _ = station.obey(:valve(0, 100))
   _ = station.obey(:sync(0))
-  _ = station.entries_until(20_000)
+  _ = entries_until(edit station, 20_000)
   station
 }
 
@@ -42,7 +42,7 @@ test "the first generator joins as it reaches 49 Hz, and the districts follow in
   joined = station.run_without_rules(20_000) else panic("nothing happened")
   expect joined.event == :closed(0, none)
   expect 49.0 <= hertz(station.generators[0].speed) < 49.012
-  expect station.entries_until(20_000) == [
+  expect entries_until(edit station, 20_000) == [
     Entry { tick: joined.tick + 2000, event: :district_connected(0) },
     Entry { tick: joined.tick + 4000, event: :district_connected(1) },
     Entry { tick: joined.tick + 6000, event: :district_connected(2) },
@@ -53,12 +53,12 @@ test "the first generator joins as it reaches 49 Hz, and the districts follow in
 test "a second generator waits until its valve is trimmed to the grid's speed" {
   var station = lit_station()
   _ = station.obey(:valve(1, 100))
-  _ = station.entries_until(30_000)
+  _ = entries_until(edit station, 30_000)
   _ = station.obey(:sync(1))
-  expect station.entries_until(60_000) == []
+  expect entries_until(edit station, 60_000) == []
 
   _ = station.obey(:valve(1, 12))
-  expect station.entries_until(90_000) is [Entry { event: :closed(1, some(_)), .. }]
+  expect entries_until(edit station, 90_000) is [Entry { event: :closed(1, some(_)), .. }]
 }
 
 test "a shortage trips the least important district on the tick that the grid passes 48.5 Hz" {
@@ -66,24 +66,24 @@ test "a shortage trips the least important district on the tick that the grid pa
   _ = station.obey(:valve(0, 75))
   var just_before = copy station
   [Entry { tick, event: :district_tripped(2, :slowed(40, 32, speed)) }] =
-    station.entries_until(40_000) else panic("expected one trip")
+    entries_until(edit station, 40_000) else panic("expected one trip")
   expect hertz(speed) < 48.5
 
-  expect just_before.entries_until(tick - 1) == []
+  expect entries_until(edit just_before, tick - 1) == []
   expect hertz(just_before.generators[0].speed) >= 48.5
 }
 
 test "opening the last switch blacks out the town on that very tick" {
   var station = lit_station()
   expect station.obey(:open(0)) == Entry { tick: 20_000, event: :opened(0) }
-  expect station.entries_until(30_000)
+  expect entries_until(edit station, 30_000)
     == [2, 1, 0].map(id => Entry { tick: 20_000, event: :district_tripped(id, :dead_grid) })
 }
 
 test "opening a waiting switch calls off the wait" {
   var station = cold_station()
   for order in [Order.valve(0, 100), :sync(0), :open(0)] { _ = station.obey(order) }
-  expect station.entries_until(20_000) == []
+  expect entries_until(edit station, 20_000) == []
 }
 
 test "a refused close doesn't call off the wait" {
@@ -95,7 +95,7 @@ test "a refused close doesn't call off the wait" {
 test "a lone generator with its valve shut drops the town, and later stalls" {
   var station = lit_station()
   _ = station.obey(:valve(0, 0))
-  expect station.entries_until(60_000).map(entry => entry.event) is [
+  expect entries_until(edit station, 60_000).map(entry => entry.event) is [
     :district_tripped(2, :slowed(40, 0, _)),
     :district_tripped(1, :slowed(30, 0, _)),
     :district_tripped(0, :slowed(10, 0, _)),
@@ -108,10 +108,10 @@ test "a generator stalls on the tick that it passes 40 Hz" {
   _ = station.obey(:valve(0, 0))
   var just_before = copy station
   some(Entry { tick, event: :generator_tripped(0, :stalled(speed)) }) =
-    station.entries_until(60_000).last() else panic("expected a stall")
+    entries_until(edit station, 60_000).last() else panic("expected a stall")
   expect hertz(speed) < 40.0
 
-  _ = just_before.entries_until(tick - 1)
+  _ = entries_until(edit just_before, tick - 1)
   expect just_before.generators[0].switch == :closed
   expect hertz(just_before.generators[0].speed) >= 40.0
 }
@@ -123,7 +123,7 @@ fn idling_pair() -> Station {
     _ = station.obey(order)
   }
 
-  _ = station.entries_until(60_000)
+  _ = entries_until(edit station, 60_000)
   expect station.generators[1].switch == :closed
   station
 }
@@ -131,7 +131,7 @@ fn idling_pair() -> Station {
 test "a generator that the other has to drive is tripped, and the town stays connected" {
   var station = idling_pair()
   _ = station.obey(:valve(1, 0))
-  expect station.entries_until(90_000)
+  expect entries_until(edit station, 90_000)
     == [Entry { tick: 62_000, event: :generator_tripped(1, :motored) }]
 }
 
@@ -142,11 +142,11 @@ test "any one of many generators is tripped after two seconds of being driven" {
     for order in [Order.valve(index, 100), :sync(index)] { _ = station.obey(order) }
   }
 
-  _ = station.entries_until(10_000)
+  _ = entries_until(edit station, 10_000)
   _ = station.obey(:valve(starved, 0))
 
   // It takes a tenth of a second for enough of the steam to leave its pipe.
-  expect station.entries_until(20_000)
+  expect entries_until(edit station, 20_000)
     == [Entry { tick: 12_100, event: :generator_tripped(starved, :motored) }]
 }
 
@@ -154,18 +154,18 @@ test "a break in being driven starts the two seconds again" {
   (pause, resume) = each((Order.valve(1, 10), Order.valve(1, 0)), (Order.open(1), Order.close(1)))
   var station = idling_pair()
   _ = station.obey(:valve(1, 0))
-  expect station.entries_until(61_500) == []
+  expect entries_until(edit station, 61_500) == []
   _ = station.obey(pause)
-  expect station.entries_until(61_501) == []
+  expect entries_until(edit station, 61_501) == []
   _ = station.obey(resume)
-  expect station.entries_until(90_000)
+  expect entries_until(edit station, 90_000)
     == [Entry { tick: 63_501, event: :generator_tripped(1, :motored) }]
 }
 
 test "a generator that idles with steam to spare stays on the grid" {
   var station = idling_pair()
   _ = station.obey(:valve(1, 15))
-  expect station.entries_until(90_000) == []
+  expect entries_until(edit station, 90_000) == []
 }
 
 type Valve = shut | trimmed | half | wide
@@ -191,7 +191,7 @@ test "whatever a visitor does, machines stay in step and lit lamps get at least 
   for (move, pause) in moves {
     _ = station.obey(move.order())
     for _ in 0..=Int(pause) {
-      _ = station.entries_until(station.tick + 20)
+      _ = entries_until(edit station, station.tick + 20)
       live = survey(station.generators) else continue
       if station.town.demand() > 0 { expect 44.0 < hertz(live.speed) < 53.0 }
       for machine in station.generators {
