@@ -1,6 +1,6 @@
-// A slow, plain station, written from README.md and NOTES.md, for show.tests to compare logs with.
-// It shares the physics and the lamps with the real one, but none of its relays or its timing. Each
-// district has a switch of its own here, and nothing is sorted.
+// A slow, plain station, written from README.md and NOTES.md, for generated.tests to compare logs
+// with. It shares the physics and the lamps with the real one, but none of its relays or its
+// timing. Each district has a switch of its own here, and nothing is sorted.
 import ./district { District }
 import ./generator { Generator, Percent, hertz }
 import ./grid { Grid, survey }
