@@ -2,55 +2,26 @@
 import random
 import ./district { District }
 import ./generator { Generator }
-import ./model { Command, Line, Model, Pick, plain_log }
+import ./model { Command, Line, Model, plain_log }
+import ./moves { Drafts, Moves, Swaps, timed, timed_swaps }
 import ./show { Interval, each_beat, play }
 import ./station { Entry, Station }
 import ./wording
 
-type HalfSeconds = Int where 0 <= it <= 30
-type Setting = Int where 0 <= it <= 5
-
-type Move =
-  | valve(Pick, Setting)
-  | close(Pick)
-  | sync(Pick)
-  | open(Pick)
-  | lamps(Pick, Setting)
-  | swap(Pick, with_previous: Bool)
-
-type Moves = List<(HalfSeconds, Move)> where it.size <= 16
-
-fn Move.command(self) -> Command {
-  percents = [0, 100, 13, 9, 10, 50]
-  match self {
-    :valve(index, setting) => :valve(index, percents[setting])
-    :lamps(index, setting) => :lamps(index, percents[setting])
-    :close(index) => :close(index)
-    :sync(index) => :sync(index)
-    :open(index) => :open(index)
-    :swap(index, with_previous) => :swap(index, (index + 1 + Int(with_previous)) % 3)
-  }
-}
-
-// Few settings and few times, so that orders often meet each other, a frame or a relay.
-fn timed_commands(moves: Moves) -> List<(Int, Command)> {
-  var commands = moves.map(((halves, move)) => (11_000 + halves * 500, move.command()))
-
-  // These come first in time, but last in the script.
-  for index in 0..3 {
-    commands.append([(0, :valve(index, 100)), (0, :sync(index))])
-  }
-
+// Adds the orders that start the station. They come first in time, but last in the script.
+fn with_start(orders: [(Int, Command)]) -> List<(Int, Command)> {
+  var commands = copy orders
+  for pick in 0..3 { commands.append([(0, :valve(pick, 100)), (0, :sync(pick))]) }
   commands
 }
 
 fn order_text(command: Command) -> Text {
   match command {
-    :valve(index, opening) => "valve G{index} {opening}%"
-    :lamps(index, chance) => "lamps D{index} {chance}%"
-    :close(index) => "close G{index}"
-    :sync(index) => "sync G{index}"
-    :open(index) => "open G{index}"
+    :valve(pick, opening) => "valve G{pick} {opening}%"
+    :lamps(pick, chance) => "lamps D{pick} {chance}%"
+    :close(pick) => "close G{pick}"
+    :sync(pick) => "sync G{pick}"
+    :open(pick) => "open G{pick}"
     :swap(first, second) => "swap D{first} D{second}"
     :end => "end"
   }
@@ -106,15 +77,20 @@ fn script_text(lines: [Line], commands: [(Int, Command)], end: Int) -> Text {
   text
 }
 
-// Plays the moves and lines as a script, expects the plain station's log, and returns it.
-fn checked_log(moves: Moves, seed: Int, frame_ticks: Interval, lines: [Line] = []) -> List<Text> {
+// Plays the orders and lines as a script, expects the plain station's log, and returns it.
+fn checked_log(
+  orders: [(Int, Command)],
+  seed: Int,
+  frame_ticks: Interval,
+  lines: [Line] = [],
+) -> List<Text> {
   var model = Model { generators: [], districts: [], lines }
   for index, (rating, houses, priority) in cast {
     model.generators.push(Generator { name: "G{index}", rating })
     model.districts.push(District.new("D{index}", priority, houses, random.stream(seed, priority)))
   }
 
-  commands = timed_commands(moves)
+  commands = with_start(orders)
   var log = List<Text>()
   each_beat(script_text(lines, commands, 30_000), seed, frame_ticks, (beat, show) => {
     :entry(entry, why) = beat else return
@@ -135,12 +111,13 @@ test "any script gives the plain station's log, however often the dials are draw
   frame_ticks: Interval,
 ) {
   set_time_limit(120s)
-  _ = checked_log(moves, seed, frame_ticks)
+  _ = checked_log(timed(moves), seed, frame_ticks)
 }
 
-fn trips(moves: Moves) -> Text {
+// Gives these orders at 11 s, and returns the trips.
+fn trips(commands: [Command]) -> Text {
   causes = ["stalled", "motored", "dead", "overload", "slowed"]
-  log = checked_log(moves, 1, each(1, 500, 99_000))
+  log = checked_log(commands.map(command => (11_000, command)), 1, each(1, 500, 99_000))
   log
     .filter(line => causes.any(cause => line.ends_with(cause)))
     .map(line => "{line.cut(' ').1 else ""}")
@@ -149,42 +126,11 @@ fn trips(moves: Moves) -> Text {
 
 // Generated scripts needn't reach every kind of trip, so these do.
 test trips {
-  [(0, :valve(2, 0))]                                       => "G2 motored"
-  [(0, :open(0)), (0, :open(1))]                            => "D0 overload, D2 overload, D1 slowed"
-  [(0, :open(0)), (0, :open(1)), (0, :open(2))]             => "D0 dead, D2 dead, D1 dead"
-  [(0, :valve(0, 0)), (0, :valve(1, 0)), (0, :valve(2, 0))] => "D0 slowed, D2 slowed, D1 slowed, G0 stalled, G1 stalled, G2 stalled"
+  [:valve(2, 0)]                             => "G2 motored"
+  [:open(0), :open(1)]                       => "D0 overload, D2 overload, D1 slowed"
+  [:open(0), :open(1), :open(2)]             => "D0 dead, D2 dead, D1 dead"
+  [:valve(0, 0), :valve(1, 0), :valve(2, 0)] => "D0 slowed, D2 slowed, D1 slowed, G0 stalled, G1 stalled, G2 stalled"
 }
-
-type Happening =
-  | generator_joins(Pick)
-  | generator_trips(Pick)
-  | district_joins(Pick)
-  | district_trips(Pick)
-  | rises(Pick?, Setting)  // It's the grid's speed if there's no generator.
-  | falls(Pick?, Setting)
-
-// With no move, the answer is `end`.
-data Draft { is_once: Bool, happening: Happening, delay: Setting, move: Move? }
-type Drafts = List<Draft> where it.size <= 10
-
-fn Draft.line(self) -> Line {
-  figures = ["49.5Hz", "49Hz", "50.25Hz", "48.5Hz", "49.85Hz", "31.25Hz"]
-  event = match @happening {
-    :generator_joins(index) => "G{index} joins"
-    :generator_trips(index) => "G{index} trips"
-    :district_joins(index) => "D{index} joins"
-    :district_trips(index) => "D{index} trips"
-    :rises(dial, figure) => "{dial_text(dial)} rises above {figures[figure]}"
-    :falls(dial, figure) => "{dial_text(dial)} falls below {figures[figure]}"
-  }
-
-  // The generators join at tick 4818, so these delays often meet a relay or a move. An `end` waits,
-  // so that there's a run before it.
-  delay = [1, 2, 500, 2000, 6182, 8182][@delay] + if @move is none { 12_000 } else { 0 }
-  Line { is_once: @is_once, event, delay, command: @move.map(move => move.command()) else :end }
-}
-
-fn dial_text(dial: Pick?) -> Text { dial.map(index => "G{index}") else "the grid" }
 
 test "any script with rules gives the plain station's log, however often the dials are drawn" (
   drafts: Drafts,
@@ -193,12 +139,12 @@ test "any script with rules gives the plain station's log, however often the dia
   frame_ticks: Interval,
 ) {
   set_time_limit(120s)
-  _ = checked_log(moves, seed, frame_ticks, drafts.map(draft => draft.line()))
+  _ = checked_log(timed(moves), seed, frame_ticks, drafts.map(draft => draft.line()))
 }
 
 // Expects the same entries when a run's answers are written as `at` lines, and counts them.
-fn replayed_answers(moves: Moves, seed: Int, lines: [Line]) -> Int {
-  var commands = timed_commands(moves), end = 30_000, answers = 0, entries = List<Entry>()
+fn replayed_answers(orders: [(Int, Command)], seed: Int, lines: [Line]) -> Int {
+  var commands = with_start(orders), end = 30_000, answers = 0, entries = List<Entry>()
   text = script_text(lines, commands, end)
   each_beat(text, seed, 7000, (beat, _) => {
     :entry(entry, why) = beat else return
@@ -224,7 +170,7 @@ test "writing a run's answers as at lines gives the same log" (
   seed: u8,
 ) {
   set_time_limit(120s)
-  _ = replayed_answers(moves, seed, drafts.map(draft => draft.line()))
+  _ = replayed_answers(timed(moves), seed, drafts.map(draft => draft.line()))
 }
 
 // Generated scripts needn't answer every kind of event, so this does.
@@ -245,26 +191,26 @@ test "every kind of event is answered as the plain station does, and as an at li
   expect replayed_answers([], 1, lines) >= lines.size
 }
 
-type Swaps = List<(HalfSeconds, Pick, Bool)> where it.size <= 12
-
-fn swap_moves(swaps: Swaps) -> List<(HalfSeconds, Move)> {
-  swaps.map(((halves, index, with_previous)) => (halves, Move.swap(index, with_previous)))
-}
-
 // Generated scripts seldom swap while districts are dark, so here the valves fail for a while.
 test "swaps in and after a shortage give the plain station's log" (swaps: Swaps, seed: u8) {
   set_time_limit(120s)
-  shortage: Moves = [(0, :valve(0, 2)), (0, :valve(1, 2)), (10, :valve(0, 1)), (10, :valve(1, 1))]
+  shortage: List<(Int, Command)> = [
+    (11_000, :valve(0, 13)),
+    (11_000, :valve(1, 13)),
+    (16_000, :valve(0, 100)),
+    (16_000, :valve(1, 100)),
+  ]
+
   lines = [("D0 joins", Command.swap(1, 2)), ("D2 trips", Command.lamps(2, 80))].map(
     ((event, command)) => Line { is_once: false, event, delay: 500, command }
   )
-  _ = checked_log(shortage + swap_moves(swaps), seed, 7000, lines)
+  _ = checked_log(shortage + timed_swaps(swaps), seed, 7000, lines)
 }
 
 // Every district's lamps, by name, once a second.
-fn lamps_by_name(moves: Moves, seed: Int) -> List<List<(Text, List<Bool>)>> {
+fn lamps_by_name(orders: [(Int, Command)], seed: Int) -> List<List<(Text, List<Bool>)>> {
   var pictures = List<List<(Text, List<Bool>)>>()
-  each_beat(script_text([], timed_commands(moves), 30_000), seed, 1000, (beat, show) => {
+  each_beat(script_text([], with_start(orders), 30_000), seed, 1000, (beat, show) => {
     if beat is not :frame { return }
     districts = show.station.town.districts
     pictures.push(districts.map(district => (copy district.name, copy district.lamps)).sorted())
@@ -275,6 +221,11 @@ fn lamps_by_name(moves: Moves, seed: Int) -> List<List<(Text, List<Bool>)>> {
 
 test "houses choose just as they would have without the swaps" (swaps: Swaps, seed: u8) {
   set_time_limit(120s)
-  lamps: Moves = [(0, :lamps(0, 2)), (15, :lamps(1, 5)), (30, :lamps(2, 1))]
-  expect lamps_by_name(lamps + swap_moves(swaps), seed) == lamps_by_name(lamps, seed)
+  lamps: List<(Int, Command)> = [
+    (11_000, :lamps(0, 13)),
+    (18_500, :lamps(1, 50)),
+    (26_000, :lamps(2, 100)),
+  ]
+
+  expect lamps_by_name(lamps + timed_swaps(swaps), seed) == lamps_by_name(lamps, seed)
 }
