@@ -27,9 +27,11 @@ pub fn Move.command(self) -> Command {
     :close(pick) => :close(pick)
     :sync(pick) => :sync(pick)
     :open(pick) => :open(pick)
-    :swap(pick, with_previous) => :swap(pick, (pick + 1 + Int(with_previous)) % 3)
+    :swap(pick, with_previous) => :swap(pick, other_pick(pick, with_previous))
   }
 }
+
+pub fn other_pick(pick: Pick, is_previous: Bool) -> Pick { (pick + 1 + Int(is_previous)) % 3 }
 
 // These count from 11 s, when the whole town is lit.
 pub type HalfSeconds = Int where 0 <= it <= 30

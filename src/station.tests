@@ -1,5 +1,6 @@
 import ./district { fully_lit }
 import ./generator { hertz }
+import ./moves { Move, other_pick }
 
 fn Station.run_without_rules(edit self, stop: Size) -> Entry? {
   var rulebook = Rulebook.new([])
@@ -168,28 +169,30 @@ test "a generator that idles with steam to spare stays on the grid" {
   expect entries_until(edit station, 90_000) == []
 }
 
-type Valve = shut | trimmed | half | wide
-type Pick = Int where 0 <= it <= 1
-type Move = steam(Pick, Valve) | close(Pick) | sync(Pick) | open(Pick) | lamps(Pick, Percent)
-type Moves = List<(Move, u8)> where it.size <= 12
+// Each move is followed by a pause, in fiftieths of a second.
+type Visit = List<(Move, u8)> where it.size <= 16
 
-fn Move.order(self) -> Order {
-  match self {
-    :steam(index, valve) => :valve(index, [0, 13, 50, 100][Int(valve)])
-    :close(index) => :close(index)
-    :sync(index) => :sync(index)
-    :open(index) => :open(index)
+// A move may pick a third generator, which here is the first again.
+fn order_for_pair(move: Move) -> Order {
+  match move {
+    :valve(pick, opening) => :valve(pick % 2, opening.percent)
+    :close(pick) => :close(pick % 2)
+    :sync(pick) => :sync(pick % 2)
+    :open(pick) => :open(pick % 2)
     :lamps(id, chance) => :lamps(id, chance)
+    :swap(id, with_previous) => :swap(id, other_pick(id, with_previous))
   }
 }
 
+// The 44 Hz asks more than the rules do, in a corner that drawn visits haven't reached. With every
+// lamp off, nothing is short, so a starved grid can sag toward 40 Hz and then be asked for light.
 test "whatever a visitor does, machines stay in step and lit lamps get at least 44 Hz" (
-  moves: Moves,
+  visit: Visit,
 ) {
   var station = idling_pair()
   for id in 0..3 { _ = station.obey(:lamps(id, 100)) }
-  for (move, pause) in moves {
-    _ = station.obey(move.order())
+  for (move, pause) in visit {
+    _ = station.obey(order_for_pair(move))
     for _ in 0..=Int(pause) {
       _ = entries_until(edit station, station.tick + 20)
       live = survey(station.generators) else continue
