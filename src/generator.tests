@@ -1,6 +1,6 @@
 import ./rotor { turn }
 
-pub fn hertz(speed: Int) -> F64 { F64(speed) * 1000.0 / F64(turn) }
+pub fn in_hertz(speed: Int) -> F64 { F64(speed) * 1000.0 / F64(turn) }
 
 fn after(take machine: Generator, seconds: Int, load: Int = 0) -> Generator {
   for _ in 0..seconds * 1000 { machine.spin(load) }
@@ -8,7 +8,7 @@ fn after(take machine: Generator, seconds: Int, load: Int = 0) -> Generator {
 }
 
 fn idle_speed(valve: Percent) -> Text {
-  hertz(after(Generator { name: "G", rating: 60, valve }, 60).speed).to_fixed(2)
+  in_hertz(after(Generator { name: "G", rating: 60, valve }, 60).speed).to_fixed(2)
 }
 
 test idle_speed {
@@ -22,13 +22,13 @@ test idle_speed {
 
 test "full steam brings a rotor up to speed in about five seconds" {
   machine = Generator { name: "G", rating: 60, valve: 100 }
-  expect hertz(after(machine, 4).speed) < 45.0
-  expect hertz(after(machine, 5).speed) > 49.0
+  expect in_hertz(after(machine, 4).speed) < 45.0
+  expect in_hertz(after(machine, 5).speed) > 49.0
 }
 
 test "a load slows the rotor until the governor lets in enough steam" {
   loaded = after(Generator { name: "G", rating: 60, valve: 100 }, 30, load: 20_000)
-  expect hertz(loaded.speed).to_fixed(2) == "50.00"
+  expect in_hertz(loaded.speed).to_fixed(2) == "50.00"
 }
 
 test "with the valve shut, the steam stops altogether and the rotor coasts to rest" {
@@ -48,13 +48,13 @@ test "a machine that's loaded to exactly its limit recovers from a dip" {
     speed: centihertz(4700),
   }
 
-  expect hertz(after(dipped, 60, load: 45_000).speed) > 48.0
+  expect in_hertz(after(dipped, 60, load: 45_000).speed) > 48.0
 }
 
 test "a rotor that has been run up settles at its valve's unloaded speed" {
   valve: Percent = each(10, 11, 20, 21, 66, 96, 100)
   settled = after(Generator { name: "G", rating: 60, valve, speed: rated_speed }, 30)
-  expect hertz(settled.speed - unloaded_speed(valve)).abs() < 0.001
+  expect in_hertz(settled.speed - unloaded_speed(valve)).abs() < 0.001
 }
 
 test "a small change of steam lags as much as a large one" {

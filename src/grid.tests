@@ -1,5 +1,5 @@
 import math { tau }
-import ./generator { Percent, Rating, hertz }
+import ./generator { Percent, Rating, in_hertz }
 import ./rotor { turn }
 
 pub fn degrees(whole: Int) -> Phase { u32.wrap(whole * turn / 360) }
@@ -24,7 +24,7 @@ test "the grid's speed and phase are weighted means, even across the wrap" {
   ])
 
   expect (grid.rating, grid.supply) == (40, 21)
-  expect hertz(grid.speed).to_fixed(3) == "50.100"
+  expect in_hertz(grid.speed).to_fixed(3) == "50.100"
   expect lead(grid.phase, degrees(5)).abs() < 4
 }
 
@@ -61,7 +61,7 @@ fn plain_pull(machine: Generator, generators: [Generator]) -> F64 {
   var total = 0.0
   for other in generators {
     angle = tau * (F64(machine.phase) - F64(other.phase)) / F64(turn)
-    slip = hertz(machine.speed) - hertz(other.speed)
+    slip = in_hertz(machine.speed) - in_hertz(other.speed)
     total += F64(other.rating) * (2.0 * angle.sin() + slip / 3.0)
   }
 
@@ -92,7 +92,7 @@ test "connected machines fall into step, whatever their valves" (samples: Sample
   }
 
   grid = live(generators)
-  expect generators.all(machine => hertz(machine.speed - grid.speed).abs() < 0.01)
+  expect generators.all(machine => in_hertz(machine.speed - grid.speed).abs() < 0.01)
 }
 
 // The plain version of a whole machine, in hertz, turns and shares of its rating.
@@ -111,7 +111,7 @@ fn plain_tick(before: [PlainMachine], lamp_watts: F64) -> List<PlainMachine> {
     wanted = machine.valve * ((51.0 - machine.hertz) / 2.0).clamp(0.0, 1.0)
     steam = machine.steam + (wanted - machine.steam) / 256.0
     friction = 0.05 + 0.05 * machine.hertz / 50.0
-    speed = machine.hertz + (steam - friction - load) * hertz(50_000)
+    speed = machine.hertz + (steam - friction - load) * in_hertz(50_000)
     PlainMachine { ..machine, steam, hertz: speed, turns: machine.turns + speed / 1000.0 }
   })
 }
@@ -130,6 +130,8 @@ test "the integer machines follow a plain floating-point model, tick by tick" (s
   for _ in 0..3000 {
     spin_all(edit generators, survey(generators), lamp_watts)
     plain = plain_tick(plain, F64(lamp_watts))
-    for i, machine in generators { expect (hertz(machine.speed) - plain[i].hertz).abs() < 0.01 }
+    for i, machine in generators {
+      expect (in_hertz(machine.speed) - plain[i].hertz).abs() < 0.01
+    }
   }
 }

@@ -2,7 +2,7 @@
 // with. It shares the physics and the lamps with the real one, but none of its relays or its
 // timing. Each district has a switch of its own here, and nothing is sorted.
 import ./district { District }
-import ./generator { Generator, Percent, hertz }
+import ./generator { Generator, Percent, in_hertz }
 import ./grid { Grid, survey }
 
 pub type Pick = Int where 0 <= it <= 2
@@ -102,11 +102,11 @@ fn limit_in(event: Str) -> Limit? {
 }
 
 fn Model.speeds(self) -> [F64?; 4] {
-  grid_speed = survey(@generators).map(live => hertz(live.speed))
+  grid_speed = survey(@generators).map(live => in_hertz(live.speed))
   [
-    hertz(@generators[0].speed),
-    hertz(@generators[1].speed),
-    hertz(@generators[2].speed),
+    in_hertz(@generators[0].speed),
+    in_hertz(@generators[1].speed),
+    in_hertz(@generators[2].speed),
     grid_speed,
   ]
 }
@@ -177,15 +177,16 @@ fn Model.set_lit(edit self, index: Int, is_lit: Bool, what: Str) {
 
 fn Model.matches(self, index: Int) -> Bool {
   machine = @generators[index]
-  live = survey(@generators) else return 49.0 <= hertz(machine.speed) <= 51.0
+  live = survey(@generators) else return 49.0 <= in_hertz(machine.speed) <= 51.0
   turns = (F64(machine.phase) - F64(live.phase)) / 4_294_967_296.0
-  hertz(machine.speed - live.speed).abs() <= 0.2 and (turns - turns.round()).abs() * 360.0 <= 10.0
+  in_hertz(machine.speed - live.speed).abs() <= 0.2
+    and (turns - turns.round()).abs() * 360.0 <= 10.0
 }
 
 fn Model.trip_generators(edit self) {
   for index in 0..3 {
     if @generators[index].switch != :closed { continue }
-    if hertz(@generators[index].speed) < 40.0 {
+    if in_hertz(@generators[index].speed) < 40.0 {
       @set_switch(index, :open, "stalled")
     } else if @generators[index].valve < 10 and @tick - @driven_since[index] >= 2000 {
       @set_switch(index, :open, "motored")
@@ -211,7 +212,7 @@ fn Model.demand(self) -> Int {
 fn Model.shortage(self) -> Str? {
   live = survey(@generators) else return "dead"
   if F64(@demand()) > 1.5 * F64(live.rating) { return "overload" }
-  if @demand() > live.supply and hertz(live.speed) < 48.5 { "slowed" } else { none }
+  if @demand() > live.supply and in_hertz(live.speed) < 48.5 { "slowed" } else { none }
 }
 
 fn Model.shed_one(edit self) -> Bool {
@@ -230,7 +231,7 @@ fn Model.first_dark(self) -> Int? {
 fn Model.next_to_light(self) -> Int? {
   live = try survey(@generators)
   first = try @first_dark()
-  has_room = @demand() + @districts[first].watts <= live.supply and hertz(live.speed) >= 49.0
+  has_room = @demand() + @districts[first].watts <= live.supply and in_hertz(live.speed) >= 49.0
   if has_room { first } else { none }
 }
 

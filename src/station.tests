@@ -1,5 +1,5 @@
 import ./district { fully_lit }
-import ./generator { hertz }
+import ./generator { in_hertz }
 import ./moves { Move, other_pick }
 
 fn Station.run_without_rules(edit self, stop: Size) -> Entry? {
@@ -42,7 +42,7 @@ test "the first generator joins as it reaches 49 Hz, and the districts follow in
   _ = station.obey(:sync(0))
   joined = station.run_without_rules(20_000) else panic("nothing happened")
   expect joined.event == :closed(0, none)
-  expect 49.0 <= hertz(station.generators[0].speed) < 49.012
+  expect 49.0 <= in_hertz(station.generators[0].speed) < 49.012
   expect entries_until(edit station, 20_000) == [
     Entry { tick: joined.tick + 2000, event: :district_connected(0) },
     Entry { tick: joined.tick + 4000, event: :district_connected(1) },
@@ -68,10 +68,10 @@ test "a shortage trips the least important district on the tick that the grid pa
   var just_before = copy station
   [Entry { tick, event: :district_tripped(2, :slowed(40, 32, speed)) }] =
     entries_until(edit station, 40_000) else panic("expected one trip")
-  expect hertz(speed) < 48.5
+  expect in_hertz(speed) < 48.5
 
   expect entries_until(edit just_before, tick - 1) == []
-  expect hertz(just_before.generators[0].speed) >= 48.5
+  expect in_hertz(just_before.generators[0].speed) >= 48.5
 }
 
 test "opening the last switch blacks out the town on that very tick" {
@@ -110,11 +110,11 @@ test "a generator stalls on the tick that it passes 40 Hz" {
   var just_before = copy station
   some(Entry { tick, event: :generator_tripped(0, :stalled(speed)) }) =
     entries_until(edit station, 60_000).last() else panic("expected a stall")
-  expect hertz(speed) < 40.0
+  expect in_hertz(speed) < 40.0
 
   _ = entries_until(edit just_before, tick - 1)
   expect just_before.generators[0].switch == :closed
-  expect hertz(just_before.generators[0].speed) >= 40.0
+  expect in_hertz(just_before.generators[0].speed) >= 40.0
 }
 
 // Both generators share a town whose lamps are all off, at tick 60,000.
@@ -196,7 +196,7 @@ test "whatever a visitor does, machines stay in step and lit lamps get at least 
     for _ in 0..=Int(pause) {
       _ = entries_until(edit station, station.tick + 20)
       live = survey(station.generators) else continue
-      if station.town.demand() > 0 { expect 44.0 < hertz(live.speed) < 53.0 }
+      if station.town.demand() > 0 { expect 44.0 < in_hertz(live.speed) < 53.0 }
       for machine in station.generators {
         if machine.switch == :closed { expect Difference.of(machine, live).angle.abs() < 1 << 29 }
       }
