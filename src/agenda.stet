@@ -24,7 +24,7 @@ pub spec fn Agenda.owed_by(self, rule: Int) -> Answer? {
 }
 
 // Whether one answer goes no later than another, if there is another.
-pub spec fn leads(first: Answer?, second: Answer?) -> Bool {
+spec fn leads(first: Answer?, second: Answer?) -> Bool {
   other = second else return true
   one = first else return false
   one.due < other.due or (one.due == other.due and one.rule <= other.rule)

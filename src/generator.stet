@@ -24,7 +24,7 @@ pub const friction_percent = 10
 
 // The governor is wide open up to the first speed, and closes evenly until it's shut at the second.
 pub const governor_open = centihertz(4900)
-pub const governor_shut = centihertz(5100)
+const governor_shut = centihertz(5100)
 
 // The steam takes about this long to follow the valve and the governor.
 const steam_lag_ticks = 256
@@ -32,7 +32,7 @@ const steam_lag_ticks = 256
 pub const stall_speed = at_least_centihertz(4000)
 
 // How long the other machines may drive one that's starved of steam.
-pub const motoring_ticks = 2000
+const motoring_ticks = 2000
 
 // Why a generator was tripped off the grid.
 pub type Fault = stalled(Speed) | motored

@@ -3,7 +3,7 @@
 // timing. Each district has a switch of its own here, and nothing is sorted.
 import ./district { District }
 import ./generator { Generator, Percent, in_hertz }
-import ./grid { Grid, survey }
+import ./grid { survey }
 
 pub type Pick = Int where 0 <= it <= 2
 

@@ -148,7 +148,7 @@ fn Rulebook.notify(edit self, rule: Size, tick: Size) {
 }
 
 // Whether the answer's rule heard its event at that tick, and it's due after the rule's delay.
-pub spec fn is_owed(rules: [Rule], stages: [Stage], answer: Answer) -> Bool {
+spec fn is_owed(rules: [Rule], stages: [Stage], answer: Answer) -> Bool {
   stages.get(answer.rule) == Stage.heard(answer.event_tick)
     and rules.get(answer.rule) is some(rule)
     and answer.due == answer.event_tick + rule.delay

@@ -305,7 +305,7 @@ fn Cast.district(self, name: Str) -> Size {
 }
 
 // Reads seconds with up to three decimal places, as in 1.25s, and returns them in ticks.
-pub fn ticks_of(word: Str) -> Size? { Size.of(try decimal_in("s", word, 3)) }
+fn ticks_of(word: Str) -> Size? { Size.of(try decimal_in("s", word, 3)) }
 
 // Reads a decimal that's followed by the unit, and returns it as a count of its last allowed place.
 fn decimal_in(unit: Str, word: Str, max_places: Size) -> Int? {

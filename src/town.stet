@@ -103,7 +103,7 @@ pub fn Town.set_chance(edit self, id: Size, chance: Percent) {
 }
 
 // The watts that the first `count` districts want.
-pub fn Town.demand_of(self, count: Size) -> Size {
+fn Town.demand_of(self, count: Size) -> Size {
   require count <= @districts.size
 
   @districts[..count].sum(district => district.watts)
@@ -115,7 +115,7 @@ pub fn Town.demand(self) -> Size {
   @demand_of(@served)
 }
 
-pub fn shortage(demand: Size, reading: Grid?) -> Shortage? {
+fn shortage(demand: Size, reading: Grid?) -> Shortage? {
   live = reading else return :dead_grid
   if demand <= live.supply { return none }
 

@@ -31,7 +31,7 @@ pub fn mismatch_text(mismatch: Mismatch) -> Text {
   }
 }
 
-pub fn shortage_text(cause: Shortage) -> Text {
+fn shortage_text(cause: Shortage) -> Text {
   match cause {
     :dead_grid => "no generator on the grid"
     :overload(demand, rating) => "overload, {demand} W of lamps on generators rated {rating} W"
