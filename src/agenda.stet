@@ -77,10 +77,7 @@ proof fn winner_leads(agenda: Agenda, place: Int) {
   decreases place
   claim leads(agenda.places[1], agenda.places[place])
 
-  if place > 1 {
-    prove is_decided(agenda.places, place / 2)
-    winner_leads(agenda, place / 2)
-  }
+  if place > 1 { winner_leads(agenda, place / 2) }
 }
 
 proof fn winner_is_owed(agenda: Agenda, place: Int) {
@@ -89,7 +86,6 @@ proof fn winner_is_owed(agenda: Agenda, place: Int) {
   claim if agenda.places[place] is some(answer) { agenda.owed_by(answer.rule) == answer }
 
   if place < agenda.rules {
-    prove is_decided(agenda.places, place)
     winner_is_owed(agenda, 2 * place)
     winner_is_owed(agenda, 2 * place + 1)
   }

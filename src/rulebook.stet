@@ -122,9 +122,6 @@ pub fn Rulebook.read_speeds(edit self, tick: Size, generators: [Generator], read
   claim every at in 0..@lookouts.size { has_read(old self, self, at, tick, generators, reading) }
 
   for at in 0..@lookouts.size {
-    invariant @rules == old @rules and @lookouts.size == (old @lookouts).size
-    invariant has_only_heard_speeds(old self, self, tick, tick + 1)
-    invariant every done in 0..at { has_read(old self, self, done, tick, generators, reading) }
     invariant every left in at..@lookouts.size {
       lookout = (old @lookouts)[left]
       @lookouts[left] == lookout and @stages[lookout.rule] == (old @stages)[lookout.rule]

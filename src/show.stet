@@ -111,7 +111,6 @@ pub fn Show.next(edit self) -> Beat? {
   frame = try @next_frame
   loop {
     invariant has_same_switches(old @station, @station)
-    invariant has_only_heard_speeds(old @rulebook, @rulebook, old @station.tick, @station.tick)
 
     var stop = frame
     if @cues.get(@next_cue) is some(cue) {

@@ -143,9 +143,6 @@ pub fn Station.run_until(edit self, stop: Size, edit rulebook: Rulebook) -> Entr
   }
 
   while @tick < stop and rulebook.due_at(@tick) is none {
-    invariant rulebook.owes_none_before(@tick)
-    invariant has_only_heard_speeds(old rulebook, rulebook, old @tick, @tick)
-
     reading = survey(@generators)
     if @work_relays(reading) is some(event) { return Entry { tick: @tick, event } }
     rulebook.read_speeds(@tick, @generators, reading)

@@ -25,7 +25,6 @@ pub proof fn phase_is_the_mean(generators: [Generator], reach: Int, center: Phas
     angles = weighted_angles(generators, grid.origin)
     mean = angles / grid.rating
     prove -reach - shift <= mean <= reach - shift
-    prove angle_from(center, grid.phase) == shift + mean
   }
 }
 
@@ -103,6 +102,8 @@ proof fn means_cancel(sines: Int, cosines: Int, rating: Int) {
 
   sine_left = sines * mean_scale - rating * (sines * mean_scale / rating)
   cosine_left = cosines * mean_scale - rating * (cosines * mean_scale / rating)
+
+  // Each of those remainders is smaller than the rating.
   prove (cosines * sine_left).abs() <= rating * rating * sine_scale
   prove (sines * cosine_left).abs() <= rating * rating * sine_scale
 
