@@ -1,40 +1,106 @@
 # Tabletop Power Station
 
-Script the steam valves and switches of a few toy turbines, match them in speed and phase, and keep
-a model town lit. The program prints dials, flickering lamps, and the tick and cause of every trip.
+This program simulates an exhibit at an Icelandic geothermal station, where visitors run a miniature
+power grid. Toy steam turbines drive generators, and the generators light a model town. You write a
+script that sets the steam valves and works the switches, while the houses turn their lamps on and
+off. The program plays it, draws the dials and the lamps, and logs the reason for any blackout.
+
+These words are used throughout:
+
+- A **tick** is one millisecond of the station's time. The log gives the tick of everything that happens.
+- The **grid** is all the generators whose switches are closed. If there are none, it's **dead**.
+- A generator's **rating** is its size in watts. Its **speed** is how many turns its rotor makes in a
+  second, which is normally about 50 Hz.
+- Its **phase** is where its rotor points within a turn, in degrees ahead of the grid or behind it. A
+  generator can only **join** the grid when both its speed and its phase are close to the grid's.
+- A **district** is a group of houses that are connected or cut off together. Its **priority** says how
+  much it matters, and the least important one goes dark first.
+- A **trip** is when an automatic switch, called a **relay**, cuts off a district that the grid can't
+  carry, or a generator that has failed.
+
+## A first run
+
+This script is [examples/joining.txt](examples/joining.txt). One generator starts the grid, and a
+second is brought into step with it.
 
 ```
-tick 38000  Hekla: valve set to 0%
-tick 38411  TRIP Suburb: supply short, 41 W for 66 W of lamps, at 48.49 Hz
-tick 38411  TRIP OldTown: supply short, 41 W for 50 W of lamps, at 48.49 Hz
+# Geysir lights the town, and then Hekla joins it.
+generator Geysir 30W
+generator Hekla  30W
+district Town 20 houses priority 1
 
-── 40.000 s ────────────────────────────────────────────────────────────────────
-          48        50        52          behind   0    ahead       valve  gives
-Grid      ├───────●─┼─────────┤ 49.54 Hz  28 W of lamps on 41 W of supply
-Geysir    ├───────●─┼─────────┤ 49.54 Hz  ├────────●────────┤    9°  100%   31 W
-Hekla     ├───────●─┼─────────┤ 49.54 Hz  ├───────●┼────────┤  -12°    0%   -3 W
-
-Hospital  █ █ █ █ █ █ █ █ █ █                                               10 W
-Harbour   █ █ █ █ █ █ █ █ █ █ █ █ █ █ █ █ █ █                               18 W
-OldTown   _ _ _ _ _ _ _ _ _ _ _ _ _ _ _ _ _ _ _ _ _ _                          -
-          dark: it would take 50 W in all, and the supply is 41 W
-Suburb    _ _ _ _ _ _ _ _ _ _ _ _ _ _ _ _ _ _ _ _                              -
-          dark: OldTown comes first
-
-tick 40411  TRIP Hekla: out of steam, and driven as a motor by the others
+at 0s  valve Geysir 100%
+at 0s  sync  Geysir       # Close its switch as soon as it's up to speed.
+at 1s  valve Hekla 100%
+at 11s valve Hekla 24%    # The panel suggests this at 10 s.
+at 11s sync  Hekla
+at 17s valve Hekla 100%   # It has joined by now, and can take its share.
+at 20s end
 ```
 
-## Running it
+Build the program, and run the script:
 
     stet build -o tmp/powerstation
-    tmp/powerstation examples/evening.txt              # the log, with dials every 10 s
+    tmp/powerstation examples/joining.txt
+
+It prints the log, with a panel of dials every 10 s. Hekla is too fast at 10 s, and joins at tick 16410.
+
+```
+tick 0      Geysir: valve set to 100%
+tick 0      Geysir: waiting to match the grid
+tick 1000   Hekla: valve set to 100%
+tick 4818   Geysir: switch closed, and the grid is live
+tick 6818   Town: connected
+
+── 10.000 s ────────────────────────────────────────────────────────────────────
+          48        50        52          behind   0    ahead       valve  gives
+Grid      ├─────────●─────────┤ 50.04 Hz  12 W of lamps on 27 W of supply
+Geysir    ├─────────●─────────┤ 50.04 Hz  ├────────●────────┤    0°  100%   12 W
+Hekla     ├─────────┼───●─────┤ 50.80 Hz  ├────────┼●───────┤   18°  100%      -
+          open: 0.76 Hz fast; try the valve at 24%
+
+Town      █ █ · █ █ · █ · █ █ █ █ · · · █ █ · █ ·                           12 W
+
+tick 11000  Hekla: valve set to 24%
+tick 11000  Hekla: waiting to match the grid
+tick 16410  Hekla: switch closed, 0.12 Hz fast and 10.0° behind
+tick 17000  Hekla: valve set to 100%
+
+── 20.000 s ────────────────────────────────────────────────────────────────────
+          48        50        52          behind   0    ahead       valve  gives
+Grid      ├─────────┼─●───────┤ 50.41 Hz  13 W of lamps on 54 W of supply
+Geysir    ├─────────┼─●───────┤ 50.41 Hz  ├────────●────────┤    0°  100%    6 W
+Hekla     ├─────────┼─●───────┤ 50.41 Hz  ├────────●────────┤    0°  100%    6 W
+
+Town      · · · █ · █ █ · █ █ █ █ · █ █ █ █ · █ █                           13 W
+```
+
+### Reading the dials
+
+- **The left dial is speed,** from 48 to 52 Hz. `●` is the needle, and `◀` or `▶` means that it's off
+  the scale.
+- **The right dial is phase.** Its middle cell is the 10° on either side of the grid in which a switch
+  may close. A generator that's faster than the grid drifts to the right, and comes round again.
+- **`valve`** is how far the steam valve is open, and **`gives`** is the power that the generator gives
+  the grid. That's negative if the others are driving it as a motor.
+- **The `Grid` row** compares the lamps that are lit with the supply, which is the most that the
+  connected generators can give with their valves as they are.
+- **Each district** has a mark for every house. A lamp is `█` when it's bright, and flickers through
+  `▓▒░` as the grid slows or its machines swing. `·` is switched off, and `_` has no power.
+- **A line under a row** says why that generator is off the grid, or why that district is dark. It may
+  also suggest a valve setting.
+
+### Other ways to run it
+
+    tmp/powerstation examples/evening.txt              # a turbine fails, and districts go dark
+    tmp/powerstation examples/standby.txt              # a standby machine saves the town by itself
     tmp/powerstation examples/evening.txt --watch      # in real time, on a terminal
     tmp/powerstation examples/evening.txt --dials 250ms
     tmp/powerstation examples/evening.txt --log-only --seed 7
-    tmp/powerstation examples/standby.txt              # a standby machine saves the town by itself
 
-A script named `-` is read from standard input. The exit code is 0 even after a blackout, 1 for a
-mistake in the script, and 2 for a wrong option or a script that can't be read.
+`--dials` sets the time between panels, and `--log-only` leaves them out. Another `--seed` makes the
+houses choose differently. A script named `-` is read from standard input. The exit code is 0 even after
+a blackout, 1 for a mistake in the script, and 2 for a wrong option or a script that can't be read.
 
 ## Writing a script
 
@@ -59,7 +125,7 @@ at 20s   end
 | `swap NAME NAME` | Trades two districts' priorities, if both are connected or both are dark. |
 | `end` | Ends the run. Every script has one `at TIME end`. |
 
-A tick is a millisecond. Lines may come in any order, and orders for one tick run as they're written.
+Lines may come in any order, and orders for one tick run as they're written.
 
 ## Trading priorities
 
@@ -102,6 +168,10 @@ lines to run up a standby machine, join it and relight the town.
   read unrounded, once each tick's switching is done. Nothing crosses at tick 0, and the grid only
   crosses if it's live at both readings, so a grid that dies hasn't fallen below anything. A
   standby therefore needs a `trips` line too, such as `when Hospital trips then valve Hekla 100%`.
+- **A `when` line on a generator's speed also fires while it's on the grid,** so a standby's trim needs
+  `once`. Take `when Hekla rises above 49.5Hz then valve Hekla 15%`. It helps Hekla to join, but fires
+  again when the whole grid passes 49.5 Hz. That starves Hekla of steam, and the district that it came
+  to save trips again and stays dark.
 - **On an answer's tick,** `at` orders go first, then answers in the order of their lines, and then
   the relays. What an answer causes can be answered in turn.
 - **From its event until its order is given,** a line ignores further events.
@@ -134,68 +204,92 @@ tick 33985  Hekla: valve set to 100%
   drags the others down until they all stall. With its valve nearly shut, it can keep the town dark
   without ever tripping, until it's opened. So `open` a very large machine first, and then shut its
   valve.
-- **Lamps** are `█` when bright, and flicker through `▓▒░` as the grid slows or its machines swing.
-  `·` is switched off, and `_` has no power.
 
 ## What's proved
 
 These hold for every script that's accepted, unless a check at run time stops the program. They're about
-the station itself. Reading your script, and putting what happened into words and figures, are only
-tested, except where a rule says otherwise.
+the station itself. The next section says where the proofs stop.
 
-- **Closing.** A switch closes only within 0.2 Hz and 10° of the grid, or at 49 to 51 Hz if the grid is
-  dead. Within those limits `close` is never refused, and a `sync` never waits another tick.
-- **The grid.** Its rating and supply are the connected machines' totals, and its speed is their mean,
-  weighted by rating. So is its phase, as long as their phases span less than half a turn.
-- **Priority.** No district is dark while a less important one is connected, and no two ever share a
-  priority. A district keeps the number that was read from its line until a `swap` names it.
-- **Swaps.** A swap is refused if one of the two is connected and the other is dark. Any other swap
-  trades their numbers, and changes nothing else about any district. It restarts the 2 s wait if it
-  changes which district is next to be connected, and otherwise leaves the wait running.
-- **Names.** Swaps never make an order, a join or a trip go with the wrong district. One district's name
-  in an order or an event is never read as another's. That it's recognized as a district's name at all,
-  and still means the same one once the districts are put in priority order, is only tested.
-- **Districts.** One trips only when supply has fallen short as described above, and trips go on within
-  that tick until it no longer has. None trips while the supply covers the connected districts' lamps.
-  The next in line comes back as soon as the grid has had enough supply to add it, at 49 Hz or more,
+**Joining**
+- A switch closes only within 0.2 Hz and 10° of the grid, or at 49 to 51 Hz if the grid is dead.
+- Within those limits `close` is never refused, and a `sync` never waits another tick.
+- For a generator that can't yet join a grid at 48.85 to 50.8 Hz, take the valve that's advised, or the
+  present one if none is. Either it's 100%, for a rotor that's too slow and below 49 Hz, or any speed at
+  which its steam balances friction is 0.02 to 0.2 Hz from the grid's.
+
+**The grid**
+- Its rating and supply are the connected machines' totals.
+- Its speed is their mean, weighted by rating. So is its phase, while theirs span less than half a turn.
+- The pulls that are worked out between the machines cancel, to within 0.006% of the grid's rating, so
+  they make no power of their own.
+
+**Trips**
+- A district trips only when supply has fallen short as described above, and trips go on within that
+  tick until it no longer has. None trips while the supply covers the connected districts' lamps.
+- The next district comes back as soon as the grid has had enough supply to add it, at 49 Hz or more,
   for 2 s in a row, and no sooner.
-- **Generators.** One trips on the tick that it's below 40 Hz, or has been driven for 2 s in a row with
-  its valve under 10%, and at no other time. Ticks, orders and relays are each proved to keep its valve
-  and the count of those 2 s right. That no other code changes them is only tested.
-- **Orders.** Each `at` order is obeyed once, at its tick and before that tick's answers and relays,
-  unless the run has ended.
-- **Answers.** A line hears each join, trip or speed crossing that it listens for, unless it still owes
-  an answer, or is a `once` that has given one. It answers exactly once, at the tick that's due, unless
-  the run has ended, and never without its event. A tick's answers go in the order of their lines and
-  before the relays, and each is obeyed as an `at` order is. Speeds are read after a tick's switching.
-- **The log.** Every switch that moves, and every district that's connected or cut off, gives one entry
-  with its tick, even on the last tick. A trip's entry has its true cause and figures, and a closing or
-  a refused `close` has the true speed and phase. Without `--watch`, each entry is printed once, in
-  order, and an answer's comes just after its `WHEN` line.
-- **The pull.** The pulls that are worked out between the machines cancel, to within 0.006% of the
-  grid's rating, so they make no power of their own. How a pull then changes a rotor's speed is only
-  tested.
-- **Advice.** For a generator that can't yet join a grid at 48.85 to 50.8 Hz, take the valve that's
-  suggested, or the present one if none is. Either it's 100%, for a rotor that's too slow and below
-  49 Hz, or any speed at which its steam balances friction is 0.02 to 0.2 Hz from the grid's. That the
-  panel prints this advice, and that the rotor then gets there and joins, are only tested.
-- **Memory.** Running the station, orders and answers included, never allocates or frees memory.
-  Reading the script and printing do.
+- A generator trips on the tick that it's below 40 Hz, or has been driven for 2 s in a row with its
+  valve under 10%, and at no other time. Ticks, orders and relays keep its valve and that count right.
+
+**Priorities and swaps**
+- No district is dark while a less important one is connected, and no two ever share a priority.
+- A district keeps the number that was read from its line until a `swap` names it.
+- A swap is refused if one of the two is connected and the other is dark. Any other swap trades their
+  numbers, and changes nothing else about any district.
+- A swap restarts the 2 s wait if it changes which district is next, and otherwise leaves it running.
+- Swaps never make an order, a join or a trip go with the wrong district.
+- As an order or an event is read, one district's name is never taken for another's.
+
+**Orders and answers**
+- Each `at` order is obeyed once, at its tick, unless the run has ended.
+- A line hears each join, trip or speed crossing that it listens for, unless it still owes an answer, or
+  is a `once` that has given one.
+- It answers exactly once, at the tick that's due, unless the run has ended, and never without its
+  event. The answer is obeyed as an `at` order is.
+- Within a tick, `at` orders go first, then answers in the order of their lines, and then the relays.
+  Speeds are read after that switching.
+
+**The log**
+- Every switch that moves, and every district that's connected or cut off, gives one entry with its
+  tick, even on the last tick.
+- A trip's entry has its true cause and figures. A closing or a refused `close` has the true speed and
+  phase.
+- Without `--watch`, each entry is printed once, in order, and an answer's comes just after its `WHEN`
+  line.
+
+**Memory**
+- Running the station never allocates or frees memory, though reading the script and printing do.
 
 ## What's only tested
 
-- The rest of the physics: the sine table, the turbines and the strength of the pull against plain
-  floating-point versions, and that machines fall into step and stay within half a turn of each other.
-- That the log is the same however often the dials are drawn, that one tick's `at` orders run as they're
-  written, and which relay goes first within a tick. Generated scripts are compared with a plain
-  station in src/model.tests.
-- That writing a run's answers as `at` lines gives the same log, apart from the `WHEN` lines and
+Tests check each of these on examples, and no proof covers them.
+
+**Reading the script**
+- Scripts and options are read correctly, including which generator a name stands for.
+- A district's name is recognized as one, and still means the same district once they're all put in
+  priority order.
+
+**Printing**
+- The log has the right names, figures and words.
+- The panel is drawn correctly, and prints the advice that was chosen.
+- `--watch` shows the same log and panel, in real time.
+
+**The physics**
+- The sine table, the turbines and the strength of the pull agree with plain floating-point versions.
+  That includes how a pull changes a rotor's speed.
+- Connected machines fall into step, and stay within half a turn of each other.
+- Houses choose to light their lamps as often as they should.
+- A rotor gets to the speed that the advice expects. Following the panel gets a generator onto a steady
+  grid of 48.85 Hz or more within 90 s.
+
+**Whole runs**
+- Generated scripts give the same log as a plain station, which is in src/model.tests.
+- The log is the same however often the dials are drawn.
+- One tick's `at` orders run as they're written, and its relays act in the right order.
+- Nothing but ticks, orders and relays changes a valve, or the count of how long a machine is driven.
+- Writing a run's answers as `at` lines gives the same log, apart from the `WHEN` lines and
   `the run ends`.
-- Reading scripts and options, including which generator a name stands for.
-- The names, figures and wording that the log prints, the panel, and all of `--watch`.
-- How houses choose.
-- That following the panel's advice gets a generator onto a steady grid of 48.85 Hz or more within 90 s.
-- That a run ends, and doesn't fail one of the checks below.
+- A run ends, and doesn't fail one of the checks below.
 
 ## What's checked at run time
 

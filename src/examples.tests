@@ -2,6 +2,18 @@
 import server/scenarios { run_command }
 import ./main { with_tool }
 
+const readme: [u8] = embed "../README.md"
+const joining: [u8] = embed "../examples/joining.txt"
+
+test "README.md's first run has the example's script, and all that it prints" with scenarios {
+  with_tool(() => {
+    printed = run_command("-", input: joining).stdout
+    expect printed.contains("tick 16410  Hekla: switch closed")
+    expect readme.contains(concat(["```\n", joining, "```\n"]))
+    expect readme.contains("```\n{printed.trim_end()}\n```\n")
+  })
+}
+
 const evening: [u8] = embed "../examples/evening.txt"
 
 test "the example tells the story that its comments promise" with scenarios {
