@@ -10,7 +10,7 @@ import ./sync { max_slip }
 // A rotor at the grid's very speed would never come round to its phase, so there are least slips:
 // - 0.05 Hz brings it round in 20 s. A valve that gives this much is left alone.
 // - 0.02 Hz takes 50 s, and is all that `comes_round` promises. The advice may have to go below
-//   0.05 Hz, as it does just under 49 Hz, where only 10% is safe and it settles 0.023 Hz away.
+//   0.05 Hz. Just under 49 Hz only 10% is safe, and it may settle as little as 0.023 Hz away.
 // - 0.021 Hz is the proof's `sure_slip`, which leaves that promise room for a rotor to stop high.
 const min_slip = centihertz(5)
 const best_slip = (min_slip + max_slip) / 2
